@@ -1,0 +1,15 @@
+# Notes
+
+## Open questions
+- **Whose machine?** SPEC.md says that the package "wraps a small deterministic machine". That's
+  taken to mean the caller's own emulator, so the package has no instruction set. The demo has one.
+- **Is the future kept?** Going back drops the checkpoints after the new position, and going
+  forward runs the machine again. So a long jump forward takes as long as it did the first time.
+
+## Rules that must always hold
+1. Going back and then forward again gives me exactly the same registers and memory.
+2. Running backward stops at the most recent breakpoint hit, and never skips one.
+3. Returning to the function's entry takes me to the call that I'm in, even under recursion.
+4. History never takes more memory than my budget.
+5. I can always get back to the start, however much has been thinned.
+6. Recent checkpoints stay dense, so a short step back is quick however long I've run.
