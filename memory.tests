@@ -1,0 +1,56 @@
+fn numbered(size: Size) -> List<u8> { List.filled_by(size, at => u8(at % 251)) }
+
+test "a page is saved once in a period, however often it's written" {
+  var memory = Memory.new(numbered(1024))
+  for address in 256..512 { memory.write(address, 0) }
+  expect memory.log_size == 1
+  _ = memory.begin_period()
+  memory.write(300, 1)
+  expect memory.log_size == 2
+}
+
+test "a write that crosses pages is undone in all of them, even a short last one" {
+  var memory = Memory.new(numbered(515))
+  memory.write_bytes(255, List.filled(260, u8(255)))
+  expect memory.log_size == 3 and memory.bytes[255..].all(byte => byte == 255)
+  memory.undo_to(0)
+  expect memory.bytes == numbered(515)
+}
+
+test "an empty write saves nothing, even at the end of memory" {
+  var memory = Memory.new(numbered(256))
+  memory.write_bytes(each(0, 256), [])
+  expect memory.log_size == 0
+}
+
+const test_size = 1000
+
+type Address = Int where 0 <= it < test_size
+type Action = write(Address, u8) | fill(Address, Address, u8) | mark | undo(u8)
+type Snapshot { mark: Size, bytes: List<u8> }
+
+test "undoing agrees with whole copies of the memory" (actions: List<Action>) {
+  var memory = Memory.new(numbered(test_size)), model = numbered(test_size)
+  var snapshots: List<Snapshot> = [Snapshot { mark: 0, bytes: model }]
+  for action in actions {
+    match action {
+      :write(address, byte) => {
+        memory.write(address, byte)
+        model[address] = byte
+      }
+      :fill(a, b, byte) => {
+        memory.write_bytes(min(a, b), List.filled((a - b).abs(), byte))
+        model[min(a, b)..max(a, b)].fill(byte)
+      }
+      :mark => snapshots.push(Snapshot { mark: memory.begin_period(), bytes: model })
+      :undo(pick) => {
+        index = Int(pick) % snapshots.size
+        memory.undo_to(snapshots[index].mark)
+        model = snapshots[index].bytes
+        snapshots.truncate(index + 1)
+      }
+    }
+
+    expect memory.bytes == model
+  }
+}
