@@ -1,0 +1,15 @@
+// What the engine needs of the machine that it wraps.
+
+import ./memory { Memory }
+
+// A machine's registers, and any other state that isn't in its Memory. Each checkpoint has a copy,
+// so it's Plain: numbers, arrays and records of them, with nothing on the heap.
+//
+// No member can use a port, such as the clock, so a replay does just what the first run did.
+pub trait Machine: Plain {
+  // Runs one instruction. The engine never calls this on a machine that has halted.
+  step(edit self, edit memory: Memory) uses nothing
+
+  // Whether the machine has stopped for good, as after a halt instruction or a fault.
+  is_halted(self) -> Bool uses nothing
+}

@@ -1,0 +1,47 @@
+// Compares the engine with a list of every state, through generated moves.
+import rewind { Engine, Stop }
+import ./scrambler { every_state, first_state }
+
+const steps = 200
+
+// Some are past the halt.
+type Position = Int where 0 <= it <= steps + 20
+type Move = step | step_back | run(Position) | go_to(Position)
+
+type MemorySize = Int where 0 <= it <= 1500
+type Interval = Int where 1 <= it <= 20
+type Setup { seed: u64, memory_size: MemorySize, interval: Interval }
+
+fn forward(target: Int) -> (Int, Stop) {
+  if target <= steps { (target, :arrived) } else { (steps, :halted) }
+}
+
+test "every move ends where the plain version does" (setup: Setup, moves: List<Move>) {
+  first = first_state(setup.seed, setup.memory_size, steps)
+  states = every_state(first)
+  var engine = Engine.new(first.machine, first.bytes, setup.interval)
+  for move in moves {
+    before = engine.position
+    match move {
+      :step => {
+        expect engine.step() == (before < steps)
+        expect engine.position == min(before + 1, steps)
+      }
+      :step_back => {
+        expect engine.step_back() == (before > 0)
+        expect engine.position == max(before - 1, 0)
+      }
+      :run(count) => {
+        stop = engine.run(count)
+        expect (engine.position, stop) == forward(before + count)
+      }
+      :go_to(target) => {
+        stop = engine.go_to(target)
+        expect (engine.position, stop) == forward(target)
+      }
+    }
+
+    expect engine.machine == states[engine.position].machine
+    expect engine.memory.bytes == states[engine.position].bytes
+  }
+}

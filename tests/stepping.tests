@@ -1,0 +1,38 @@
+import rewind { Engine }
+import ./scrambler { every_state, first_state }
+
+test "stepping back from the halt and forward again passes through every state" {
+  first = first_state(7, 1300, 100)
+  states = every_state(first)
+  var engine = Engine.new(first.machine, first.bytes, each(1, 7, 100, 101))
+  expect engine.run(1000) == :halted and engine.position == 100
+  for state in reverse states[..100] {
+    expect engine.step_back()
+    expect engine.machine == state.machine and engine.memory.bytes == state.bytes
+  }
+
+  expect not engine.step_back()
+  for state in states[1..] {
+    expect engine.step()
+    expect engine.machine == state.machine and engine.memory.bytes == state.bytes
+  }
+
+  expect not engine.step()
+}
+
+test "a checkpoint is taken at each interval, and going back drops the later ones" {
+  first = first_state(7, 1300, 100)
+  var engine = Engine.new(first.machine, first.bytes, 10)
+  engine.run(35)
+  expect engine.checkpoints() == [0, 10, 20, 30]
+  engine.go_to(19)
+  expect engine.checkpoints() == [0, 10]
+  engine.step()
+  expect engine.checkpoints() == [0, 10, 20]
+}
+
+test "a machine that starts halted stays at the start" {
+  first = first_state(7, 10, 0)
+  var engine = Engine.new(first.machine, first.bytes)
+  expect engine.run(0) == :arrived and engine.run(1) == :halted and engine.position == 0
+}
