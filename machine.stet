@@ -12,4 +12,8 @@ pub trait Machine: Plain {
 
   // Whether the machine has stopped for good, as after a halt instruction or a fault.
   is_halted(self) -> Bool uses nothing
+
+  // The size of this type, which the budget is charged for each checkpoint. A package can't measure
+  // it, but a program can, with `bytes.memory_size(self)`.
+  size_in_bytes(self) -> Size uses nothing
 }

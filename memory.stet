@@ -21,13 +21,18 @@ pub unique type Memory {
   entries: List<Entry>,
   internal readonly log_size: Size,
   pool: List<u8>,
-}
+  // The most entries that the budget has room for.
+  internal readonly capacity: Size,
+} where entries.size <= capacity
 
 internal fn page_count(memory_size: Size) -> Size { memory_size.ceil_div(page_size) }
 
-internal fn Memory.new(take bytes: List<u8>) -> Memory {
+internal fn Memory.new(take bytes: List<u8>, capacity: Size) -> Memory {
+  var entries = List<Entry>(), pool = List<u8>()
+  entries.reserve_exact(capacity)
+  pool.reserve_exact(capacity * page_size)
   stamps = List.filled(page_count(bytes.size), 0)
-  Memory { bytes, stamps, period: 1, entries: [], log_size: 0, pool: [] }
+  Memory { bytes, stamps, period: 1, entries, log_size: 0, pool, capacity }
 }
 
 // Stores one byte. To read, use `bytes`.
@@ -90,4 +95,27 @@ internal fn Memory.undo_to(edit self, mark: Size) {
 
   @log_size = mark
   @period += 1
+}
+
+// Merges periods, so that only the marks in `kept` are left, and updates those marks. They have to
+// be in order, starting at 0.
+//
+// A merged period only needs its oldest copy of each page. The other copies' slots become free, and
+// no page's bytes are moved.
+internal fn Memory.keep_marks(edit self, edit kept: [Size]) {
+  var size = 0
+  for at in 0..kept.size {
+    end = if at + 1 < kept.size { kept[at + 1] } else { @log_size }
+    start = replace(edit kept[at], size)
+    @period += 1
+    for index in start..end {
+      page = @entries[index].page
+      if @stamps[page] == @period { continue }
+      @stamps[page] = @period
+      @entries.swap(size, index)
+      size += 1
+    }
+  }
+
+  @log_size = size
 }

@@ -1,7 +1,7 @@
 fn numbered(size: Size) -> List<u8> { List.filled_by(size, at => u8(at % 251)) }
 
 test "a page is saved once in a period, however often it's written" {
-  var memory = Memory.new(numbered(1024))
+  var memory = Memory.new(numbered(1024), 4)
   for address in 256..512 { memory.write(address, 0) }
   expect memory.log_size == 1
   _ = memory.begin_period()
@@ -10,7 +10,7 @@ test "a page is saved once in a period, however often it's written" {
 }
 
 test "a write that crosses pages is undone in all of them, even a short last one" {
-  var memory = Memory.new(numbered(515))
+  var memory = Memory.new(numbered(515), 4)
   memory.write_bytes(255, List.filled(260, u8(255)))
   expect memory.log_size == 3 and memory.bytes[255..].all(byte => byte == 255)
   memory.undo_to(0)
@@ -18,19 +18,33 @@ test "a write that crosses pages is undone in all of them, even a short last one
 }
 
 test "an empty write saves nothing, even at the end of memory" {
-  var memory = Memory.new(numbered(256))
+  var memory = Memory.new(numbered(256), 4)
   memory.write_bytes(each(0, 256), [])
   expect memory.log_size == 0
+}
+
+test "merging frees the newer copy of a page, and its slot is used again" {
+  var memory = Memory.new(numbered(512), 2), marks: List<Size> = [0]
+  memory.write(0, 9)
+  _ = memory.begin_period()
+  memory.write(1, 9)
+  memory.keep_marks(edit marks)
+  expect memory.log_size == 1
+  memory.write(2, 9)
+  memory.write(256, 9)
+  expect memory.log_size == 2
+  memory.undo_to(0)
+  expect memory.bytes == numbered(512)
 }
 
 const test_size = 1000
 
 type Address = Int where 0 <= it < test_size
-type Action = write(Address, u8) | fill(Address, Address, u8) | mark | undo(u8)
+type Action = write(Address, u8) | fill(Address, Address, u8) | mark | undo(u8) | forget(u8)
 type Snapshot { mark: Size, bytes: List<u8> }
 
 test "undoing agrees with whole copies of the memory" (actions: List<Action>) {
-  var memory = Memory.new(numbered(test_size)), model = numbered(test_size)
+  var model = numbered(test_size), memory = Memory.new(model, 4 * actions.size)
   var snapshots: List<Snapshot> = [Snapshot { mark: 0, bytes: model }]
   for action in actions {
     match action {
@@ -49,8 +63,19 @@ test "undoing agrees with whole copies of the memory" (actions: List<Action>) {
         model = snapshots[index].bytes
         snapshots.truncate(index + 1)
       }
+      :forget(pick) => if snapshots.size > 1 {
+        snapshots.remove(1 + Int(pick) % (snapshots.size - 1))
+        var marks = snapshots.map(snapshot => snapshot.mark)
+        memory.keep_marks(edit marks)
+        for index, mark in marks { snapshots[index].mark = mark }
+      }
     }
 
     expect memory.bytes == model
+  }
+
+  for snapshot in reverse snapshots {
+    memory.undo_to(snapshot.mark)
+    expect memory.bytes == snapshot.bytes
   }
 }

@@ -1,6 +1,6 @@
 // Compares the engine with a list of every state, through generated moves.
 import rewind { Engine, Stop }
-import ./scrambler { every_state, first_state }
+import ./scrambler { every_state, first_state, smallest_budget }
 
 const steps = 200
 
@@ -10,7 +10,10 @@ type Move = step | step_back | run(Position) | go_to(Position)
 
 type MemorySize = Int where 0 <= it <= 1500
 type Interval = Int where 1 <= it <= 20
-type Setup { seed: u64, memory_size: MemorySize, interval: Interval }
+
+// How far the budget is above the smallest. Most of these make the engine thin its history.
+type Spare = Int where 0 <= it <= 30
+type Setup { seed: u64, memory_size: MemorySize, interval: Interval, spare: Spare }
 
 fn forward(target: Int) -> (Int, Stop) {
   if target <= steps { (target, :arrived) } else { (steps, :halted) }
@@ -19,7 +22,8 @@ fn forward(target: Int) -> (Int, Stop) {
 test "every move ends where the plain version does" (setup: Setup, moves: List<Move>) {
   first = first_state(setup.seed, setup.memory_size, steps)
   states = every_state(first)
-  var engine = Engine.new(first.machine, first.bytes, setup.interval)
+  budget = smallest_budget(first) + setup.spare * 700
+  var engine = Engine.new(first.machine, first.bytes, budget, setup.interval)
   for move in moves {
     before = engine.position
     match move {
@@ -43,5 +47,9 @@ test "every move ends where the plain version does" (setup: Setup, moves: List<M
 
     expect engine.machine == states[engine.position].machine
     expect engine.memory.bytes == states[engine.position].bytes
+    expect engine.history_size() <= budget
   }
+
+  engine.go_to(0)
+  expect engine.machine == first.machine and engine.memory.bytes == first.bytes
 }

@@ -1,5 +1,5 @@
 // A machine for tests, and a plain version of the engine that keeps a whole copy of every state.
-import rewind { Machine, Memory }
+import rewind { Engine, Machine, Memory }
 
 // Each step mixes a byte of memory into its register, and writes where that says. So one byte
 // that's restored wrongly soon changes everything.
@@ -35,6 +35,7 @@ pub Scrambler is Machine {
   }
 
   fn is_halted(self) -> Bool { @steps_left == 0 }
+  fn size_in_bytes(self) -> Size { 16 }
 }
 
 pub data State { machine: Scrambler, bytes: List<u8> }
@@ -56,4 +57,9 @@ pub fn every_state(first: State) -> List<State> {
   }
 
   states
+}
+
+pub fn smallest_budget(first: State) -> Int {
+  _ = Engine.new(first.machine, first.bytes, 0) catch refusal { return refusal.needed }
+  panic("a budget of 0 was accepted")
 }

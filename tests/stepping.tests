@@ -4,7 +4,7 @@ import ./scrambler { every_state, first_state }
 test "stepping back from the halt and forward again passes through every state" {
   first = first_state(7, 1300, 100)
   states = every_state(first)
-  var engine = Engine.new(first.machine, first.bytes, each(1, 7, 100, 101))
+  var engine = Engine.new(first.machine, first.bytes, 1 << 20, each(1, 7, 100, 101))
   expect engine.run(1000) == :halted and engine.position == 100
   for state in reverse states[..100] {
     expect engine.step_back()
@@ -22,7 +22,7 @@ test "stepping back from the halt and forward again passes through every state" 
 
 test "a checkpoint is taken at each interval, and going back drops the later ones" {
   first = first_state(7, 1300, 100)
-  var engine = Engine.new(first.machine, first.bytes, 10)
+  var engine = Engine.new(first.machine, first.bytes, 1 << 20, 10)
   engine.run(35)
   expect engine.checkpoints() == [0, 10, 20, 30]
   engine.go_to(19)
@@ -33,6 +33,6 @@ test "a checkpoint is taken at each interval, and going back drops the later one
 
 test "a machine that starts halted stays at the start" {
   first = first_state(7, 10, 0)
-  var engine = Engine.new(first.machine, first.bytes)
+  var engine = Engine.new(first.machine, first.bytes, 1 << 20)
   expect engine.run(0) == :arrived and engine.run(1) == :halted and engine.position == 0
 }

@@ -1,0 +1,48 @@
+// Splits a budget between saved pages and checkpoints. Both lists are allocated once, at these
+// sizes, so the budget covers their spare capacity too.
+
+import ./memory { page_count, page_size }
+
+// A saved page also has an entry in the log.
+const saved_page_cost = page_size + 16
+
+// Each page of the machine's memory has a stamp.
+const stamp_cost = 8
+
+// A checkpoint's fields other than the machine, with the most padding that they can need.
+const checkpoint_overhead = 32
+
+// The budget can't hold what it may take to get back to the start.
+pub data BudgetTooSmall { budget: Size, needed: Int }
+
+BudgetTooSmall is Shown {
+  fn text(self) -> Text {
+    "a budget of {@budget} bytes is too small, as history needs {@needed}"
+  }
+}
+
+// A number of saved pages and of checkpoints.
+internal data Room { pages: Size, checkpoints: Size }
+
+internal data Sizes { memory: Size, machine: Size }
+
+internal fn Sizes.cost(self, room: Room) -> Int {
+  page_count(@memory) * stamp_cost
+    + room.pages * saved_page_cost
+    + room.checkpoints * (@machine + checkpoint_overhead)
+}
+
+internal fn Sizes.room_in(self, budget: Size) -> Room fails BudgetTooSmall {
+  // Once every page has been written, the start needs a copy of them all.
+  least = Room { pages: page_count(@memory), checkpoints: 1 }
+  needed = @cost(least)
+  if budget < needed { fail BudgetTooSmall { budget, needed } }
+
+  // Each further checkpoint comes with room for four pages. A large one comes with more, so that
+  // pages get at least half of what's spare.
+  spare = budget - needed
+  checkpoint_cost = @machine + checkpoint_overhead
+  checkpoints = spare / (checkpoint_cost + max(checkpoint_cost, 4 * saved_page_cost))
+  pages = (spare - checkpoints * checkpoint_cost) / saved_page_cost
+  Room { pages: least.pages + pages, checkpoints: least.checkpoints + checkpoints }
+}

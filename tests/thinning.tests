@@ -1,0 +1,76 @@
+import rewind { BudgetTooSmall, Engine, Machine, Memory }
+import ./scrambler { every_state, first_state, smallest_budget }
+
+// Writes to each of its first `pages` pages in every step, which is the worst case for the budget.
+data Sweeper { pages: Size, count: u8 = 0 }
+
+Sweeper is Machine {
+  fn step(edit self, edit memory: Memory) {
+    @count = @count +% 1
+    for page in 0..@pages { memory.write(page * 256, @count) }
+  }
+
+  fn is_halted(self) -> Bool { false }
+  fn size_in_bytes(self) -> Size { 16 }
+}
+
+fn zeros(pages: Size) -> List<u8> { List.filled(pages * 256, u8(0)) }
+
+test "a budget that couldn't keep the start is refused" {
+  expect Engine.new(Sweeper { pages: 4 }, zeros(4), 1024) fails BudgetTooSmall { needed: 1168, .. }
+}
+
+test "with the smallest budget, every state is reached from the start" {
+  first = first_state(3, 1300, 60)
+  var engine = Engine.new(first.machine, first.bytes, smallest_budget(first), 4)
+  engine.run(60)
+  expect engine.checkpoints() == [0]
+  for state in reverse every_state(first) {
+    expect engine.machine == state.machine and engine.memory.bytes == state.bytes
+    engine.step_back()
+  }
+}
+
+test "a machine that rewrites all its memory in each step stays within every budget" {
+  for budget in 1168..9000 by 97 {
+    var engine = Engine.new(Sweeper { pages: 4 }, zeros(4), budget, 1)
+    for _ in 0..60 {
+      engine.step()
+      expect engine.history_size() <= budget
+    }
+
+    engine.go_to(0)
+    expect engine.memory.bytes == zeros(4) and engine.machine.count == 0
+  }
+}
+
+test "nothing is thinned while it all fits" {
+  var engine = Engine.new(Sweeper { pages: 4 }, zeros(4), 120_000, 1)
+  engine.run(100)
+  expect engine.checkpoints().size == 101
+}
+
+// Checkpoints run out first if no page is written, and pages do if they all are. Either way there's
+// room for about 100, out of 20,000.
+test "recent checkpoints stay dense, and no gap is over half of its age" {
+  (pages, budget) = each((0, 120_000), (8, 240_000))
+  var engine = Engine.new(Sweeper { pages }, zeros(8), budget, 1)
+  for _ in 0..200 {
+    engine.run(101)
+    now = engine.position
+    positions = engine.checkpoints()
+    expect positions.first() == 0
+    expect positions.last_items(5) == [now - 4, now - 3, now - 2, now - 1, now]
+    for at in 1..positions.size {
+      expect positions[at] - positions[at - 1] <= max(1, (now - positions[at]) / 2)
+    }
+  }
+}
+
+test "going back to a thin part of history makes it dense again" {
+  var engine = Engine.new(Sweeper { pages: 1 }, zeros(1), 120_000, 1)
+  engine.run(10_000)
+  expect not engine.checkpoints().has(4998)
+  engine.go_to(5000)
+  expect engine.checkpoints().last_items(3) == [4998, 4999, 5000]
+}
