@@ -20,8 +20,10 @@ pub type Interval = Size where it >= 1
 
 // Why a move ended.
 pub type Stop =
-  | arrived  // It went as far as it was asked to.
-  | halted   // The machine halted before that.
+  | arrived     // It went as far as it was asked to.
+  | breakpoint  // It's at a breakpoint.
+  | halted      // The machine halted before either of those.
+  | start       // It went back to the start, and found nothing on the way.
 
 pub unique type Engine<M: Machine> {
   pub readonly machine: M,
@@ -73,14 +75,36 @@ pub fn Engine.go_to(edit self, target: Size) -> ignorable Stop {
 
 // Runs `count` instructions, or until the machine halts.
 pub fn Engine.run(edit self, count: Size) -> ignorable Stop {
-  for _ in 0..count {
+  @run_to_breakpoint(count, (_, _) => false)
+}
+
+// Runs to the next position where `is_hit` is true, but for at most `limit` instructions. The
+// current position doesn't count, so calling this again finds the next hit.
+pub fn Engine.run_to_breakpoint(
+  edit self,
+  limit: Size,
+  is_hit: pure fn(M, Memory) -> Bool uses nothing,
+) -> Stop {
+  for _ in 0..limit {
     if @machine.is_halted() { return :halted }
     @machine.step(edit @memory)
     @position += 1
     if @position % @interval == 0 { @history.add(@position, @machine, edit @memory) }
+    if is_hit(@machine, @memory) { return :breakpoint }
   }
 
   :arrived
+}
+
+// Goes back to the most recent position where `is_hit` is true, or to the start if there's none.
+// The current position doesn't count, so calling this again finds the hit before.
+pub fn Engine.run_back_to_breakpoint(
+  edit self,
+  is_hit: pure fn(M, Memory) -> Bool uses nothing,
+) -> Stop {
+  hit = @find_last(@position, is_hit)
+  @go_to(hit else 0)
+  if hit is none { :start } else { :breakpoint }
 }
 
 // The positions that have a checkpoint, oldest first, as for drawing a timeline.
@@ -93,4 +117,32 @@ pub fn Engine.history_size(self) -> Int {
 
 fn Engine.restore(edit self, target: Size) {
   @position = @history.restore(target, edit @machine, edit @memory)
+}
+
+// Returns the last position before `end` where `is_hit` is true. It replays one gap at a time,
+// newest first, and leaves the engine in the last one that it tried.
+fn Engine.find_last(
+  edit self,
+  end: Size,
+  is_hit: pure fn(M, Memory) -> Bool uses nothing,
+) -> Size? {
+  var gap_end = end
+  while gap_end > 0 {
+    @restore(gap_end - 1)
+    gap_start = @position
+    var hit: Size? = none
+    loop {
+      if is_hit(@machine, @memory) { hit = @position }
+      if @position + 1 == gap_end { break }
+
+      // No checkpoints are taken, since the next restore would drop them.
+      @machine.step(edit @memory)
+      @position += 1
+    }
+
+    if hit is not none { return hit }
+    gap_end = gap_start
+  }
+
+  none
 }

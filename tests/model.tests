@@ -1,12 +1,22 @@
 // Compares the engine with a list of every state, through generated moves.
 import rewind { Engine, Stop }
-import ./scrambler { every_state, first_state, smallest_budget }
+import ./scrambler { Scrambler, State, every_state, first_state, smallest_budget }
 
 const steps = 200
 
 // Some are past the halt.
 type Position = Int where 0 <= it <= steps + 20
-type Move = step | step_back | run(Position) | go_to(Position)
+
+// A breakpoint is hit at about one position in this many.
+type Rarity = Int where 1 <= it <= 300
+
+type Move =
+  | step
+  | step_back
+  | run(Position)
+  | go_to(Position)
+  | run_to_breakpoint(Position, Rarity)
+  | run_back_to_breakpoint(Rarity)
 
 type MemorySize = Int where 0 <= it <= 1500
 type Interval = Int where 1 <= it <= 20
@@ -14,6 +24,16 @@ type Interval = Int where 1 <= it <= 20
 // How far the budget is above the smallest. Most of these make the engine thin its history.
 type Spare = Int where 0 <= it <= 30
 type Setup { seed: u64, memory_size: MemorySize, interval: Interval, spare: Spare }
+
+fn is_hit(machine: Scrambler, bytes: [u8], rarity: Rarity) -> Bool {
+  (Int(machine.register >> 33) + (bytes.last() else 0)) % rarity == 0
+}
+
+fn hits(states: [State], rarity: Rarity) -> List<Int> {
+  List
+    .filled_by(states.size, at => at)
+    .filter(at => is_hit(states[at].machine, states[at].bytes, rarity))
+}
 
 fn forward(target: Int) -> (Int, Stop) {
   if target <= steps { (target, :arrived) } else { (steps, :halted) }
@@ -42,6 +62,18 @@ test "every move ends where the plain version does" (setup: Setup, moves: List<M
       :go_to(target) => {
         stop = engine.go_to(target)
         expect (engine.position, stop) == forward(target)
+      }
+      :run_to_breakpoint(limit, rarity) => {
+        stop = engine.run_to_breakpoint(limit, (cpu, memory) => is_hit(cpu, memory.bytes, rarity))
+        next = hits(states, rarity).filter(at => before < at <= before + limit).min()
+        expect (engine.position, stop)
+          == if next is some(at) { (at, Stop.breakpoint) } else { forward(before + limit) }
+      }
+      :run_back_to_breakpoint(rarity) => {
+        stop = engine.run_back_to_breakpoint((cpu, memory) => is_hit(cpu, memory.bytes, rarity))
+        last = hits(states, rarity).filter(at => at < before).max()
+        expect (engine.position, stop)
+          == if last is some(at) { (at, Stop.breakpoint) } else { (0, Stop.start) }
       }
     }
 
