@@ -9,7 +9,7 @@ const saved_page_cost = page_size + 16
 // Each page of the machine's memory has a stamp.
 const stamp_cost = 8
 
-// A checkpoint's fields other than the machine, with the most padding that they can need.
+// A checkpoint's position, lowest depth and mark, with up to 8 bytes of padding.
 const checkpoint_overhead = 32
 
 // The budget can't hold what it may take to get back to the start.

@@ -7,7 +7,16 @@ import ./memory { Memory, page_count }
 // A density is in these fractions of 1, since a tight budget needs gaps far wider than their age.
 const density_unit = 4096
 
-type Checkpoint<M: Machine> { position: Size, machine: M }
+type Checkpoint<M: Machine> {
+  position: Size,
+  machine: M,
+  // The lowest call depth from here up to the next checkpoint, or to the present if there's none.
+  lowest_depth: Int,
+}
+
+fn Checkpoint.new(position: Size, machine: M) -> Checkpoint<M> {
+  Checkpoint { position, machine, lowest_depth: machine.call_depth() }
+}
 
 // The checkpoints are in order of position, and the first is the start.
 internal type History<M: Machine> {
@@ -22,7 +31,7 @@ internal fn History.new(machine: M, capacity: Size) -> History<M> {
   var checkpoints = List<Checkpoint<M>>(), marks = List<Size>()
   checkpoints.reserve_exact(capacity)
   marks.reserve_exact(capacity)
-  checkpoints.push(Checkpoint { position: 0, machine })
+  checkpoints.push(Checkpoint.new(0, machine))
   marks.push(0)
   History { checkpoints, marks, capacity }
 }
@@ -38,7 +47,7 @@ internal fn History.positions(self) -> List<Size> {
 internal fn History.add(edit self, position: Size, machine: M, edit memory: Memory) {
   if not @has_room(memory) { @thin(position, edit memory) }
   if not @has_room(memory) { return }
-  @checkpoints.push(Checkpoint { position, machine })
+  @checkpoints.push(Checkpoint.new(position, machine))
   @marks.push(memory.begin_period())
 }
 
@@ -48,10 +57,27 @@ internal fn History.restore(edit self, target: Size, edit machine: M, edit memor
   count = @checkpoints.partition_point(checkpoint => checkpoint.position <= target)
   @checkpoints.truncate(count)
   @marks.truncate(count)
-  checkpoint = @checkpoints[count - 1]
+  edit checkpoint = @checkpoints[count - 1]
   machine = checkpoint.machine
+  checkpoint.lowest_depth = machine.call_depth()
   memory.undo_to(@marks[count - 1])
   checkpoint.position
+}
+
+// Records a call depth that the machine has had since the last checkpoint.
+internal fn History.note_depth(edit self, depth: Int) {
+  edit last = @checkpoints[@checkpoints.size - 1]
+  last.lowest_depth = min(last.lowest_depth, depth)
+}
+
+// Returns the end of the last gap in which the call depth was below `depth`.
+internal fn History.end_of_last_gap_below(self, depth: Int, now: Size) -> Size? {
+  at = try @checkpoints.find_last_where(checkpoint => checkpoint.lowest_depth < depth)
+  @gap_end(at, now)
+}
+
+fn History.gap_end(self, at: Size, now: Size) -> Size {
+  @checkpoints.get(at + 1)?.position else now
 }
 
 // How many pages the log may hold when a checkpoint is added. The machine might then write to every
@@ -85,9 +111,13 @@ fn History.thin(edit self, now: Size, edit memory: Memory) {
 fn History.drop_crowded(edit self, now: Size, density: Int) {
   var kept = 1
   for at in 1..@checkpoints.size {
-    next = if at + 1 < @checkpoints.size { @checkpoints[at + 1].position } else { now }
-    gap = next - @checkpoints[kept - 1].position
-    if is_narrow(gap, age: now - @checkpoints[at].position, density) { continue }
+    gap = @gap_end(at, now) - @checkpoints[kept - 1].position
+    if is_narrow(gap, age: now - @checkpoints[at].position, density) {
+      depth = min(@checkpoints[kept - 1].lowest_depth, @checkpoints[at].lowest_depth)
+      @checkpoints[kept - 1].lowest_depth = depth
+      continue
+    }
+
     @checkpoints[kept] = @checkpoints[at]
     @marks[kept] = @marks[at]
     kept += 1

@@ -13,6 +13,10 @@ pub trait Machine: Plain {
   // Whether the machine has stopped for good, as after a halt instruction or a fault.
   is_halted(self) -> Bool uses nothing
 
+  // How many calls haven't returned yet. Add one for a call or an interrupt, and subtract one for a
+  // return. Only its changes matter, so it can start anywhere and fall below that.
+  call_depth(self) -> Int uses nothing
+
   // The size of this type, which the budget is charged for each checkpoint. A package can't measure
   // it, but a program can, with `bytes.memory_size(self)`.
   size_in_bytes(self) -> Size uses nothing

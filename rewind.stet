@@ -89,6 +89,7 @@ pub fn Engine.run_to_breakpoint(
     if @machine.is_halted() { return :halted }
     @machine.step(edit @memory)
     @position += 1
+    @history.note_depth(@machine.call_depth())
     if @position % @interval == 0 { @history.add(@position, @machine, edit @memory) }
     if is_hit(@machine, @memory) { return :breakpoint }
   }
@@ -107,6 +108,23 @@ pub fn Engine.run_back_to_breakpoint(
   if hit is none { :start } else { :breakpoint }
 }
 
+// Goes back to just after the call that entered the current function, and stays put if it's there
+// already. To go on to the caller's entry, step back and call this again. If no call entered the
+// function, as with the outermost one, this goes to the start.
+//
+// It replays only the gap that has the call, however long ago that was.
+pub fn Engine.run_back_to_entry(edit self) -> ignorable Stop {
+  depth = @machine.call_depth()
+  end = @history.end_of_last_gap_below(depth, @position) else {
+    @go_to(0)
+    return :start
+  }
+
+  call = @find_last(end, (machine, _) => machine.call_depth() < depth)
+    else panic("a replay has the same call depths as the first run")
+  @go_to(call + 1)
+}
+
 // The positions that have a checkpoint, oldest first, as for drawing a timeline.
 pub fn Engine.checkpoints(self) -> List<Size> { @history.positions() }
 
@@ -119,8 +137,8 @@ fn Engine.restore(edit self, target: Size) {
   @position = @history.restore(target, edit @machine, edit @memory)
 }
 
-// Returns the last position before `end` where `is_hit` is true. It replays one gap at a time,
-// newest first, and leaves the engine in the last one that it tried.
+// Returns the last position before `end` where `is_hit` is true. It tries one gap at a time, newest
+// first, and leaves the engine at the beginning of the last one that it tried.
 fn Engine.find_last(
   edit self,
   end: Size,
@@ -128,21 +146,29 @@ fn Engine.find_last(
 ) -> Size? {
   var gap_end = end
   while gap_end > 0 {
-    @restore(gap_end - 1)
-    gap_start = @position
-    var hit: Size? = none
-    loop {
-      if is_hit(@machine, @memory) { hit = @position }
-      if @position + 1 == gap_end { break }
-
-      // No checkpoints are taken, since the next restore would drop them.
-      @machine.step(edit @memory)
-      @position += 1
-    }
-
-    if hit is not none { return hit }
-    gap_end = gap_start
+    if @find_last_in_gap(gap_end, is_hit) is some(hit) { return hit }
+    gap_end = @position
   }
 
   none
+}
+
+// The same, back to the last checkpoint before `end`. The replay records no checkpoints or depths,
+// so it has to be undone before the engine runs on.
+fn Engine.find_last_in_gap(
+  edit self,
+  end: Size,
+  is_hit: pure fn(M, Memory) -> Bool uses nothing,
+) -> Size? {
+  require end > 0
+
+  @restore(end - 1)
+  var hit: Size? = if is_hit(@machine, @memory) { @position } else { none }
+  for position in @position + 1..end {
+    @machine.step(edit @memory)
+    if is_hit(@machine, @memory) { hit = position }
+  }
+
+  @restore(@position)
+  hit
 }

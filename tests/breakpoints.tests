@@ -45,3 +45,12 @@ test "a hit at the limit, or where the machine halts, counts as a hit" {
   expect engine.run_to_breakpoint(99, (cpu, _) => position_of(cpu) == steps) == :breakpoint
   expect engine.run_to_breakpoint(99, (_, _) => true) == :halted
 }
+
+test "a hit at the very end of a wide gap leaves dense checkpoints behind it" {
+  first = first_state(5, 600, 2000)
+  var engine = Engine.new(first.machine, first.bytes, 30_000, 1)
+  engine.run(2000)
+  wanted = engine.checkpoints()[1] - 1
+  expect engine.run_back_to_breakpoint((cpu, _) => cpu.steps_left == 2000 - wanted) == :breakpoint
+  expect engine.checkpoints().last_items(2) == [wanted - 1, wanted]
+}

@@ -17,6 +17,7 @@ type Move =
   | go_to(Position)
   | run_to_breakpoint(Position, Rarity)
   | run_back_to_breakpoint(Rarity)
+  | run_back_to_entry
 
 type MemorySize = Int where 0 <= it <= 1500
 type Interval = Int where 1 <= it <= 20
@@ -33,6 +34,18 @@ fn hits(states: [State], rarity: Rarity) -> List<Int> {
   List
     .filled_by(states.size, at => at)
     .filter(at => is_hit(states[at].machine, states[at].bytes, rarity))
+}
+
+// Keeps a stack of the positions at which the calls that haven't returned were entered.
+fn entry(states: [State], position: Int) -> Int? {
+  var entries = List<Int>()
+  for at in 1..=position {
+    change = states[at].machine.depth - states[at - 1].machine.depth
+    if change > 0 { entries.push(at) }
+    for _ in 0..-change { entries.pop() }
+  }
+
+  entries.last()
 }
 
 fn forward(target: Int) -> (Int, Stop) {
@@ -74,6 +87,11 @@ test "every move ends where the plain version does" (setup: Setup, moves: List<M
         last = hits(states, rarity).filter(at => at < before).max()
         expect (engine.position, stop)
           == if last is some(at) { (at, Stop.breakpoint) } else { (0, Stop.start) }
+      }
+      :run_back_to_entry => {
+        stop = engine.run_back_to_entry()
+        expect (engine.position, stop)
+          == if entry(states, before) is some(at) { (at, Stop.arrived) } else { (0, Stop.start) }
       }
     }
 

@@ -3,7 +3,7 @@ import rewind { Engine, Machine, Memory }
 
 // Each step mixes a byte of memory into its register, and writes where that says. So one byte
 // that's restored wrongly soon changes everything.
-pub data Scrambler { register: u64, steps_left: Size }
+pub data Scrambler { register: u64, steps_left: Size, depth: Int = 0 }
 
 data Write { address: Int, bytes: List<u8> }
 
@@ -13,6 +13,15 @@ fn Scrambler.execute(edit self, bytes: [u8]) -> Write {
   @steps_left -= 1
   loaded = if bytes.is_empty() { 0 } else { bytes[Int(@register >> 40) % bytes.size] }
   @register = (@register +% u64(loaded)) *% 6364136223846793005 +% 1442695040888963407
+
+  // It calls, returns, and sometimes unwinds several calls at once, even past where it began.
+  @depth += match (@register >> 59) {
+    0..=6 => 1
+    7..=10 => -1
+    11 => -2
+    else => 0
+  }
+
   address = Int(@register >> 36) % (bytes.size + 1)
   size = match (@register >> 30) % 16 {
     0..=5 => 0
@@ -35,7 +44,8 @@ pub Scrambler is Machine {
   }
 
   fn is_halted(self) -> Bool { @steps_left == 0 }
-  fn size_in_bytes(self) -> Size { 16 }
+  fn call_depth(self) -> Int { @depth }
+  fn size_in_bytes(self) -> Size { 24 }
 }
 
 pub data State { machine: Scrambler, bytes: List<u8> }

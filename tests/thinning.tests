@@ -11,6 +11,7 @@ Sweeper is Machine {
   }
 
   fn is_halted(self) -> Bool { false }
+  fn call_depth(self) -> Int { 0 }
   fn size_in_bytes(self) -> Size { 16 }
 }
 
