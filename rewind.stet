@@ -85,13 +85,14 @@ pub fn Engine.run_to_breakpoint(
   limit: Size,
   is_hit: pure fn(M, Memory) -> Bool uses nothing,
 ) -> Stop {
-  for _ in 0..limit {
-    if @machine.is_halted() { return :halted }
-    @machine.step(edit @memory)
-    @position += 1
-    @history.note_depth(@machine.call_depth())
-    if @position % @interval == 0 { @history.add(@position, @machine, edit @memory) }
-    if is_hit(@machine, @memory) { return :breakpoint }
+  var left = limit
+  while left > 0 {
+    start = @position
+    due = @interval - start % @interval
+    stop = @run_stretch(min(left, due), is_hit)
+    if @position - start == due { @history.add(@position, @machine, edit @memory) }
+    if stop is not :arrived { return stop }
+    left -= @position - start
   }
 
   :arrived
@@ -131,6 +132,35 @@ pub fn Engine.checkpoints(self) -> List<Size> { @history.positions() }
 // How many bytes of the budget are in use.
 pub fn Engine.history_size(self) -> Int {
   @sizes.cost(budgets.Room { pages: @memory.log_size, checkpoints: @history.size() })
+}
+
+// The hot loop, which runs between one checkpoint and the next. It works on locals, so that they
+// can stay in registers.
+fn Engine.run_stretch(
+  edit self,
+  count: Size,
+  is_hit: pure fn(M, Memory) -> Bool uses nothing,
+) -> Stop {
+  var machine = @machine, done = 0, lowest_depth = machine.call_depth(), stop = Stop.arrived
+  while done < count {
+    if machine.is_halted() {
+      stop = :halted
+      break
+    }
+
+    machine.step(edit @memory)
+    done += 1
+    lowest_depth = min(lowest_depth, machine.call_depth())
+    if is_hit(machine, @memory) {
+      stop = :breakpoint
+      break
+    }
+  }
+
+  @machine = machine
+  @position += done
+  @history.note_depth(lowest_depth)
+  stop
 }
 
 fn Engine.restore(edit self, target: Size) {
