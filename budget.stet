@@ -12,7 +12,7 @@ const stamp_cost = 8
 // A checkpoint's position, lowest depth and mark, with up to 8 bytes of padding.
 const checkpoint_overhead = 32
 
-// The budget can't hold what it may take to get back to the start.
+// The budget can't be sure of holding both the start and the newest checkpoint.
 pub data BudgetTooSmall { budget: Size, needed: Int }
 
 BudgetTooSmall is Shown {
@@ -33,8 +33,9 @@ internal fn Sizes.cost(self, room: Room) -> Int {
 }
 
 internal fn Sizes.room_in(self, budget: Size) -> Room fails BudgetTooSmall {
-  // Once every page has been written, the start needs a copy of them all.
-  least = Room { pages: page_count(@memory), checkpoints: 1 }
+  // The start may come to need a copy of every page, and so may the newest checkpoint. Without that
+  // one, each step back would replay the whole run.
+  least = Room { pages: 2 * page_count(@memory), checkpoints: 2 }
   needed = @cost(least)
   if budget < needed { fail BudgetTooSmall { budget, needed } }
 

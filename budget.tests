@@ -1,7 +1,7 @@
-test "the smallest budget holds one checkpoint and one copy of each page" {
+test "the smallest budget holds two checkpoints and two copies of each page" {
   sizes = Sizes { memory: 1000, machine: 16 }
-  expect sizes.room_in(1168) == Room { pages: 4, checkpoints: 1 }
-  expect sizes.room_in(1167) fails BudgetTooSmall { budget: 1167, needed: 1168 }
+  expect sizes.room_in(2304) == Room { pages: 8, checkpoints: 2 }
+  expect sizes.room_in(2303) fails BudgetTooSmall { budget: 2303, needed: 2304 }
 }
 
 test "a refusal says how much is needed" {
@@ -11,5 +11,5 @@ test "a refusal says how much is needed" {
 
 test "pages get at least half of a large budget, however large the machine is" {
   room = Sizes { memory: 1 << 20, machine: each(0, 64, 1 << 16) }.room_in(64 << 20)
-  expect room.pages * saved_page_cost >= 32 << 20 and room.checkpoints >= 500
+  expect room.pages * saved_page_cost >= 32 << 20 and room.checkpoints >= 495
 }

@@ -42,11 +42,9 @@ internal fn History.positions(self) -> List<Size> {
   @checkpoints.map(checkpoint => checkpoint.position)
 }
 
-// Adds a checkpoint, after thinning the others if that's needed. If the budget only has room for
-// the start, this adds none.
+// Adds a checkpoint, after thinning the others if that's needed.
 internal fn History.add(edit self, position: Size, machine: M, edit memory: Memory) {
   if not @has_room(memory) { @thin(position, edit memory) }
-  if not @has_room(memory) { return }
   @checkpoints.push(Checkpoint.new(position, machine))
   @marks.push(memory.begin_period())
 }
@@ -96,7 +94,8 @@ fn History.has_slack(self, memory: Memory) -> Bool {
     and 4 * (memory.log_size - start_pages) <= 3 * (page_limit(memory) - start_pages)
 }
 
-// Lowers the density until there's slack, or only the start is left.
+// Lowers the density until there's slack, or only the start is left. Either way there's room, since
+// the start has at most one copy of each page, and the smallest budget holds two.
 fn History.thin(edit self, now: Size, edit memory: Memory) {
   var density = @checkpoints.size * density_unit
   while density > 0 and @checkpoints.size > 1 and not @has_slack(memory) {

@@ -38,7 +38,7 @@ pub unique type Engine<M: Machine> {
 // Wraps a machine whose memory starts as `image`, and stays that size.
 //
 // History never takes more than `budget` bytes, which are reserved at once. That has to be a little
-// more than the memory's size, and should be many times more.
+// over twice the memory's size, and 16 times or more keeps long jumps quick.
 pub fn Engine.new(
   machine: M,
   take image: List<u8>,

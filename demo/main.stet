@@ -13,7 +13,7 @@ fn show(what: Str, engine: Engine<Cpu>) {
 
 fn main() {
   image = List.filled(memory_size, u8(0))
-  var engine = Engine.new(Cpu {}, image, budget: 100_000, interval: 1000)
+  var engine = Engine.new(Cpu {}, image, budget: 170_000, interval: 1000)
   engine.run(10_000_000)
   show("The game is over", engine)
   end = (engine.position, engine.machine, engine.memory.bytes)

@@ -3,7 +3,7 @@ import ./scrambler { Scrambler, first_state, smallest_budget }
 
 const steps = 40
 
-// The machine has run to its halt. The checkpoints are 10 apart, or only at the start.
+// The machine has run to its halt. The checkpoints are 10 apart, or only at the start and the end.
 fn finished(has_room: Bool) -> Engine<Scrambler> {
   first = first_state(5, 600, steps)
   budget = if has_room { 1 << 20 } else { smallest_budget(first) }

@@ -14,9 +14,9 @@ Caller is Machine {
   fn size_in_bytes(self) -> Size { 24 }
 }
 
-// Runs a whole script. The budgets have room for 1, 3, 9 and all of the checkpoints.
+// Runs a whole script. The budgets have room for anything from two checkpoints to all of them.
 fn finished(script: Str) -> Engine<Caller> {
-  budget = each(1000, 3000, 10_000, 1 << 20)
+  budget = each(1300, 3000, 10_000, 1 << 20)
   var engine = Engine.new(Caller { end: script.size }, copy script.bytes, budget, each(1, 3, 1000))
   engine.run(script.size)
   engine

@@ -98,6 +98,7 @@ test "every move ends where the plain version does" (setup: Setup, moves: List<M
     expect engine.machine == states[engine.position].machine
     expect engine.memory.bytes == states[engine.position].bytes
     expect engine.history_size() <= budget
+    expect engine.checkpoints().last() == engine.position / setup.interval * setup.interval
   }
 
   engine.go_to(0)

@@ -17,15 +17,15 @@ Sweeper is Machine {
 
 fn zeros(pages: Size) -> List<u8> { List.filled(pages * 256, u8(0)) }
 
-test "a budget that couldn't keep the start is refused" {
-  expect Engine.new(Sweeper { pages: 4 }, zeros(4), 1024) fails BudgetTooSmall { needed: 1168, .. }
+test "a budget that couldn't keep the start and the newest checkpoint is refused" {
+  expect Engine.new(Sweeper { pages: 4 }, zeros(4), 2048) fails BudgetTooSmall { needed: 2304, .. }
 }
 
-test "with the smallest budget, every state is reached from the start" {
+test "with the smallest budget, every state can still be reached" {
   first = first_state(3, 1300, 60)
   var engine = Engine.new(first.machine, first.bytes, smallest_budget(first), 4)
   engine.run(60)
-  expect engine.checkpoints() == [0]
+  expect engine.checkpoints() == [0, 60]
   for state in reverse every_state(first) {
     expect engine.machine == state.machine and engine.memory.bytes == state.bytes
     engine.step_back()
@@ -33,11 +33,12 @@ test "with the smallest budget, every state is reached from the start" {
 }
 
 test "a machine that rewrites all its memory in each step stays within every budget" {
-  for budget in 1168..9000 by 97 {
+  for budget in 2304..10_000 by 97 {
     var engine = Engine.new(Sweeper { pages: 4 }, zeros(4), budget, 1)
     for _ in 0..60 {
       engine.step()
       expect engine.history_size() <= budget
+      expect engine.checkpoints().last() == engine.position
     }
 
     engine.go_to(0)
