@@ -7,7 +7,8 @@ import ./memory { Memory }
 //
 // No member can use a port, such as the clock, so a replay does just what the first run did.
 pub trait Machine: Plain {
-  // Runs one instruction. The engine never calls this on a machine that has halted.
+  // Runs one instruction. The engine never calls this on a machine that has halted. Write it as an
+  // `inline fn`, which can double a simple machine's speed.
   step(edit self, edit memory: Memory) uses nothing
 
   // Whether the machine has stopped for good, as after a halt instruction or a fault.

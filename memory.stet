@@ -3,8 +3,6 @@
 // Time is split into periods, one for each checkpoint. The first write to a page in a period copies
 // the page to the log, so a period's entries are what it takes to get back to where it began.
 
-import hint
-
 pub const page_size = 256
 
 // The pool's page `slot` holds what the memory's page `page` had before it was written.
@@ -58,7 +56,6 @@ inline fn Memory.save_once(edit self, page: Size) {
 }
 
 fn Memory.save(edit self, page: Size) {
-  hint.no_inline()
   if @log_size == @entries.size {
     @entries.push(Entry { page, slot: @entries.size })
     @pool.grow_by(page_size, 0)

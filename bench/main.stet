@@ -22,7 +22,7 @@ inline fn Cpu.execute(edit self, bytes: [u8]) -> Int? {
 }
 
 Cpu is Machine {
-  fn step(edit self, edit memory: Memory) {
+  inline fn step(edit self, edit memory: Memory) {
     if @execute(memory.bytes) is some(address) { memory.write(address, u8.wrap(@value >> 24)) }
   }
 

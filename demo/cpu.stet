@@ -60,7 +60,7 @@ pub fn Cpu.register(self, register: Register) -> edit u16 { @registers[Int(regis
 fn Cpu.stack_top(self) -> Int { memory_size - 2 * @depth }
 
 pub Cpu is Machine {
-  fn step(edit self, edit memory: Memory) {
+  inline fn step(edit self, edit memory: Memory) {
     instruction = rom[@pc]
     @pc += 1
     match instruction {
