@@ -24,10 +24,21 @@ internal type History<M: Machine> {
   // Where each checkpoint's pages begin in the undo log. They end where the next one's begin.
   marks: List<Size>,
   // The most checkpoints that the budget has room for.
-  capacity: Size,
+  internal readonly capacity: Size,
 }
+  claim 1 <= @checkpoints.size <= @capacity and @capacity >= 2 and @marks.size == @checkpoints.size
+
+  // The start is never dropped or replaced.
+  claim @checkpoints[0].position == 0 and @marks[0] == 0
+  claim every method {
+    identical(@checkpoints[0].machine, (old @checkpoints)[0].machine)
+  }
+  claim every method { @capacity == old @capacity }
 
 internal fn History.new(machine: M, capacity: Size) -> History<M> {
+  require capacity >= 2
+  claim result.capacity == capacity and identical(result.checkpoints[0].machine, machine)
+
   var checkpoints = List<Checkpoint<M>>(), marks = List<Size>()
   checkpoints.reserve_exact(capacity)
   marks.reserve_exact(capacity)
@@ -52,6 +63,13 @@ internal fn History.add(edit self, position: Size, machine: M, edit memory: Memo
 // Restores the last checkpoint that isn't after `target`, drops the later ones, and returns its
 // position.
 internal fn History.restore(edit self, target: Size, edit machine: M, edit memory: Memory) -> Size {
+  claim result <= target
+  claim @checkpoints.last() is some(last)
+    and result == last.position
+    and identical(machine, last.machine)
+  claim @checkpoints.size == (old @checkpoints).size
+    or (old @checkpoints)[@checkpoints.size].position > target
+
   count = @checkpoints.partition_point(checkpoint => checkpoint.position <= target)
   @checkpoints.truncate(count)
   @marks.truncate(count)
@@ -89,7 +107,9 @@ fn History.has_room(self, memory: Memory) -> Bool {
 // Whether a quarter of the room is free. Thinning walks the whole log, so it frees that much at
 // once. The start's pages don't count as room, since no merge can free them.
 fn History.has_slack(self, memory: Memory) -> Bool {
-  start_pages = @marks.get(1) else memory.log_size
+  require @marks.size > 1
+
+  start_pages = @marks[1]
   4 * @checkpoints.size <= 3 * @capacity
     and 4 * (memory.log_size - start_pages) <= 3 * (page_limit(memory) - start_pages)
 }
@@ -97,6 +117,8 @@ fn History.has_slack(self, memory: Memory) -> Bool {
 // Lowers the density until there's slack, or only the start is left. Either way there's room, since
 // the start has at most one copy of each page, and the smallest budget holds two.
 fn History.thin(edit self, now: Size, edit memory: Memory) {
+  claim @checkpoints.size < @capacity
+
   var density = @checkpoints.size * density_unit
   while density > 0 and @checkpoints.size > 1 and not @has_slack(memory) {
     density = density * 3 / 4
@@ -108,6 +130,8 @@ fn History.thin(edit self, now: Size, edit memory: Memory) {
 
 // Drops each checkpoint whose neighbors are close enough together, which is never the start.
 fn History.drop_crowded(edit self, now: Size, density: Int) {
+  claim if density == 0 { @checkpoints.size == 1 }
+
   var kept = 1
   for at in 1..@checkpoints.size {
     gap = @gap_end(at, now) - @checkpoints[kept - 1].position
@@ -128,6 +152,6 @@ fn History.drop_crowded(edit self, now: Size, density: Int) {
 
 // A gap may be as wide as its age divided by the density. So the replay that it takes to go back is
 // about the same share of the distance, however far that is. At density 0, any gap will do.
-fn is_narrow(gap: Int, age: Int, density: Int) -> Bool {
+fn is_narrow(gap: Int, age: Size, density: Int) -> Bool {
   i128(gap) * density <= i128(age) * density_unit
 }

@@ -36,6 +36,7 @@ internal fn Memory.new(take bytes: List<u8>, capacity: Size) -> Memory {
 // Stores one byte. To read, use `bytes`.
 pub inline fn Memory.write(edit self, address: Int, byte: u8) {
   require 0 <= address < @bytes.size
+  claim @bytes == (old @bytes)[..address] + [byte] + (old @bytes)[address + 1..]
 
   @save_once(address / page_size)
   @bytes[address] = byte
@@ -44,6 +45,7 @@ pub inline fn Memory.write(edit self, address: Int, byte: u8) {
 // Stores several bytes, such as a number's `le_bytes()`. They may cross pages.
 pub inline fn Memory.write_bytes(edit self, address: Int, bytes: [u8]) {
   require 0 <= address <= @bytes.size - bytes.size
+  claim @bytes == (old @bytes)[..address] + bytes + (old @bytes)[address + bytes.size..]
 
   if bytes.is_empty() { return }
   end = address + bytes.size

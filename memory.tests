@@ -1,3 +1,6 @@
+import ./budget { Room, Sizes }
+import ./tests/measure { size_in_list }
+
 fn numbered(size: Size) -> List<u8> { List.filled_by(size, at => u8(at % 251)) }
 
 test "a page is saved once in a period, however often it's written" {
@@ -78,4 +81,17 @@ test "undoing agrees with whole copies of the memory" (actions: List<Action>) {
     memory.undo_to(snapshot.mark)
     expect memory.bytes == snapshot.bytes
   }
+}
+
+test "the budget is charged what a full log really takes" {
+  var memory = Memory.new(numbered(1024), 40)
+  for _ in 0..10 {
+    memory.write_bytes(0, numbered(1024))
+    _ = memory.begin_period()
+  }
+
+  real = memory.pool.size
+    + memory.entries.size * size_in_list(memory.entries[0])
+    + memory.stamps.size * size_in_list(memory.stamps[0])
+  expect real == Sizes { memory: 1024, machine: 0 }.cost(Room { pages: 40, checkpoints: 0 })
 }

@@ -62,6 +62,8 @@ pub fn Engine.step(edit self) -> ignorable Bool { @run(1) is :arrived }
 
 // Undoes one instruction, or returns false at the start.
 pub fn Engine.step_back(edit self) -> ignorable Bool {
+  claim result == (old @position > 0)
+
   if @position == 0 { return false }
   @go_to(@position - 1)
   true
@@ -69,12 +71,22 @@ pub fn Engine.step_back(edit self) -> ignorable Bool {
 
 // Moves to any position, earlier or later. It only falls short if the machine halts on the way.
 pub fn Engine.go_to(edit self, target: Size) -> ignorable Stop {
+  claim result is :arrived | :halted
+  claim if result is :arrived { @position == target } else { @position < target }
+
   if target < @position { @restore(target) }
   @run(target - @position)
 }
 
 // Runs `count` instructions, or until the machine halts.
 pub fn Engine.run(edit self, count: Size) -> ignorable Stop {
+  claim result is :arrived | :halted
+  claim if result is :arrived {
+    @position == old @position + count
+  } else {
+    @position < old @position + count
+  }
+
   @run_to_breakpoint(count, (_, _) => false)
 }
 
@@ -87,6 +99,9 @@ pub fn Engine.run_to_breakpoint(
 ) -> Stop {
   var left = limit
   while left > 0 {
+    decreases left
+    invariant @position + left == old @position + limit
+
     start = @position
     due = @interval - start % @interval
     stop = @run_stretch(min(left, due), is_hit)
@@ -176,6 +191,8 @@ fn Engine.find_last(
 ) -> Size? {
   var gap_end = end
   while gap_end > 0 {
+    decreases gap_end
+
     if @find_last_in_gap(gap_end, is_hit) is some(hit) { return hit }
     gap_end = @position
   }
