@@ -13,3 +13,14 @@
 4. History never takes more memory than my budget.
 5. I can always get back to the start, however much has been thinned.
 6. Recent checkpoints stay dense, so a short step back is quick however long I've run.
+
+## Other rules
+- A page is 256 bytes, and the last one may be short. A write counts as changing its page even if
+  it stores the value that was there.
+- Checkpoints fall on multiples of the interval. The last multiple that was passed always has one.
+- Nothing is thinned until the pages or the checkpoints run out of room. The budget is split between
+  those two at the start, so thinning can begin while `history_size()` is well under it.
+- A budget larger than the system will reserve ends the program, as any such allocation does.
+- At a function's entry, `run_back_to_entry` stays put. A tail call that leaves the call depth alone
+  counts as part of its caller.
+- A breakpoint's test may be asked about positions out of order.
