@@ -156,6 +156,9 @@ fn Engine.run_stretch(
   count: Size,
   is_hit: pure fn(M, Memory) -> Bool uses nothing,
 ) -> Stop {
+  claim old @position <= @position <= old @position + count
+  claim if result is :arrived { @position == old @position + count }
+
   var machine = @machine, done = 0, lowest_depth = machine.call_depth(), stop = Stop.arrived
   while done < count {
     if machine.is_halted() {
@@ -179,6 +182,8 @@ fn Engine.run_stretch(
 }
 
 fn Engine.restore(edit self, target: Size) {
+  claim @position <= target
+
   @position = @history.restore(target, edit @machine, edit @memory)
 }
 
@@ -208,6 +213,7 @@ fn Engine.find_last_in_gap(
   is_hit: pure fn(M, Memory) -> Bool uses nothing,
 ) -> Size? {
   require end > 0
+  claim @position < end
 
   @restore(end - 1)
   var hit: Size? = if is_hit(@machine, @memory) { @position } else { none }
