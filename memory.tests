@@ -1,6 +1,17 @@
 import ./budget { Room, Sizes }
 import ./tests/measure { size_in_list }
 
+// A test's machine calls this in each step. Going back resets a machine's registers and bytes, so
+// the count is kept in an extra stamp, after the last page's, which the engine never touches.
+pub fn count_step(edit memory: Memory) {
+  at = page_count(memory.bytes.size)
+  if memory.stamps.size == at { memory.stamps.push(0) }
+  memory.stamps[at] += 1
+}
+
+// How many instructions have really run on this memory, including every replay.
+pub fn steps_run(memory: Memory) -> Int { memory.stamps.get(page_count(memory.bytes.size)) else 0 }
+
 fn numbered(size: Size) -> List<u8> { List.filled_by(size, at => u8(at % 251)) }
 
 test "a page is saved once in a period, however often it's written" {

@@ -1,10 +1,12 @@
 import rewind { Engine, Machine, Memory, Stop }
+import ../memory { count_step, steps_run }
 
 // Its memory is a script, in which "(" is a call, ")" is a return, and "." is anything else.
 data Caller { at: Size = 0, end: Size, depth: Int = 0 }
 
 Caller is Machine {
   fn step(edit self, edit memory: Memory) {
+    count_step(edit memory)
     @depth += Int(memory.bytes[@at] == '(') - Int(memory.bytes[@at] == ')')
     @at += 1
   }
@@ -73,4 +75,14 @@ test "going to the entry twice stays there, even if the depth had dipped below t
   for _ in 0..2 {
     expect engine.run_back_to_entry() == :arrived and engine.position == 3
   }
+}
+
+test "only the gap that has the call is replayed, however long ago that was" {
+  script = ".".repeat(23) + "(" + "(.)".repeat(300)
+  var engine = Engine.new(Caller { end: script.size }, copy script.bytes, 1 << 20, 10)
+  engine.run(script.size)
+  expect engine.run_back_to_entry() == :arrived and engine.position == 24
+
+  // The search goes from 20 to 29, and the replay from 20 to 24.
+  expect steps_run(engine.memory) == script.size + 9 + 4
 }

@@ -1,5 +1,6 @@
 // Compares the engine with a list of every state, through generated moves.
 import rewind { Engine, Stop }
+import ../memory { steps_run }
 import ./scrambler { Scrambler, State, every_state, first_state, smallest_budget }
 
 const steps = 200
@@ -52,6 +53,25 @@ fn forward(target: Int) -> (Int, Stop) {
   if target <= steps { (target, :arrived) } else { (steps, :halted) }
 }
 
+// The most instructions that a move from `before` to `after` may run, given the checkpoints that
+// there were. A search may go through its part of history once, before the replay.
+fn most_steps(move: Move, before: Int, after: Int, checkpoints: [Size]) -> Int {
+  match move {
+    :run_back_to_breakpoint(_) => before + after - 2 * gap_start(after, checkpoints)
+    :run_back_to_entry if after == 0 => 0
+    :run_back_to_entry => {
+      call = after - 1
+      gap_end = checkpoints.filter(at => at > call).min() else before
+      gap_end + after - 2 * gap_start(call, checkpoints)
+    }
+    else => after - if after < before { gap_start(after, checkpoints) } else { before }
+  }
+}
+
+fn gap_start(position: Int, checkpoints: [Size]) -> Int {
+  checkpoints.filter(at => at <= position).max() else panic("the start has a checkpoint")
+}
+
 test "every move ends where the plain version does" (setup: Setup, moves: List<Move>) {
   first = first_state(setup.seed, setup.memory_size, steps)
   states = every_state(first)
@@ -59,6 +79,8 @@ test "every move ends where the plain version does" (setup: Setup, moves: List<M
   var engine = Engine.new(first.machine, first.bytes, budget, setup.interval)
   for move in moves {
     before = engine.position
+    checkpoints = engine.checkpoints()
+    steps_before = steps_run(engine.memory)
     match move {
       :step => {
         expect engine.step() == (before < steps)
@@ -98,6 +120,8 @@ test "every move ends where the plain version does" (setup: Setup, moves: List<M
     expect engine.machine == states[engine.position].machine
     expect engine.memory.bytes == states[engine.position].bytes
     expect engine.history_size() <= budget
+    expect steps_run(engine.memory) - steps_before
+      <= most_steps(move, before, engine.position, checkpoints)
     expect engine.checkpoints().last() == engine.position / setup.interval * setup.interval
   }
 

@@ -1,5 +1,6 @@
 // A machine for tests, and a plain version of the engine that keeps a whole copy of every state.
 import rewind { Engine, Machine, Memory }
+import ../memory { count_step }
 
 // Each step mixes a byte of memory into its register, and writes where that says. So one byte
 // that's restored wrongly soon changes everything.
@@ -35,6 +36,7 @@ fn Scrambler.execute(edit self, bytes: [u8]) -> Write {
 
 pub Scrambler is Machine {
   fn step(edit self, edit memory: Memory) {
+    count_step(edit memory)
     write = @execute(memory.bytes)
     if write.bytes is [byte] {
       memory.write(write.address, byte)

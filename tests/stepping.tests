@@ -1,4 +1,5 @@
 import rewind { Engine }
+import ../memory { steps_run }
 import ./scrambler { every_state, first_state }
 
 test "stepping back from the halt and forward again passes through every state" {
@@ -35,4 +36,13 @@ test "a machine that starts halted stays at the start" {
   first = first_state(7, 10, 0)
   var engine = Engine.new(first.machine, first.bytes, 1 << 20)
   expect engine.run(0) == :arrived and engine.run(1) == :halted and engine.position == 0
+}
+
+test "a move back replays only what's after the checkpoint before its target" {
+  first = first_state(7, 1300, 100)
+  var engine = Engine.new(first.machine, first.bytes, 1 << 20, 10)
+  engine.run(95)
+  (target, replayed) = each((95, 0), (94, 4), (90, 0), (89, 9), (13, 3), (0, 0))
+  engine.go_to(target)
+  expect steps_run(engine.memory) == 95 + replayed
 }
