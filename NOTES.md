@@ -1,6 +1,10 @@
 # Notes
 
 ## Open questions
+- **Should a budget that's too small for dense checkpoints be refused?** SPEC.md says that recent
+  checkpoints stay dense, and names no budget. From 2.2 to 16 times the memory's size, they may not,
+  and near the low end a step back can replay the whole run. Such a budget is still accepted, since
+  the answers are right, and a machine that writes few of its pages may do well with one.
 - **Whose machine?** SPEC.md says that the package "wraps a small deterministic machine". That's
   taken to mean the caller's own emulator, so the package has no instruction set. The demo has one.
 - **Is the future kept?** Going back drops the checkpoints after the new position, and going
@@ -12,7 +16,9 @@
 3. Returning to the function's entry takes me to the call that I'm in, even under recursion.
 4. History never takes more memory than my budget.
 5. I can always get back to the start, however much has been thinned.
-6. Recent checkpoints stay dense, so a short step back is quick however long I've run.
+6. A move back replays only from the checkpoint before its target. With a budget of 16 times the
+   memory's size or more, recent checkpoints stay dense, so a short move back is quick even after a
+   long run, within the limits in README.md's table.
 
 ## Other rules
 - A page is 256 bytes, and the last one may be short. A write counts as changing its page even if

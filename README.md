@@ -54,9 +54,21 @@ A breakpoint is any test of the registers and memory, such as `(cpu, _) => addre
 Your machine reads `memory.bytes`, and stores with `memory.write(address, byte)` or `memory.write_bytes(address, word.le_bytes())`. An address outside memory panics, so test it first if your machine should fault. The machine's own type is copied into each checkpoint, so it can't hold a List. Keep large state, such as video RAM, in the memory. Input has to be in the machine or its image from the start.
 
 ## Budget and speed
-The budget is reserved at once, and covers everything but the live machine and its memory. It has to be about 2.2 times the memory's size, and 16 times or more keeps long jumps quick. It relies on your `size_in_bytes`.
+The budget is reserved at once, and covers everything but the live machine and its memory. It has to be about 2.2 times the memory's size, and **it takes 16 times or more to keep moves back quick.** It relies on your `size_in_bytes`.
 
-A step back replays less than one interval, unless it crosses into a gap that was thinned. It then replays that gap once, and leaves dense checkpoints behind. Going back drops the later checkpoints, so going forward again runs every instruction.
+A move back replays from the last checkpoint that isn't after its target. At any budget, that's less than one interval if it doesn't go past the newest checkpoint. Beyond that, it depends on the budget, and grows slowly with the length of the run. Here is the most that a move replays, as a multiple of its distance, for a machine that rewrites all its memory in every interval. The distance is counted from the furthest position that you've reached, plus one interval.
+
+| Budget, in memory sizes | After 20,000 intervals | After a million |
+|-|-|-|
+| 16 | 10 times | 40 times |
+| 32 | 2 times | 4 times |
+| 64 | once | once |
+
+At those budgets, replaying a thinned gap leaves checkpoints behind that are dense near the target. So walking back through 20,000 intervals, one at a time, replays at most 10 times that many at a budget of 16, or 20 times after the longer run. Count a memory under 2 KiB as 2 KiB. If your machine's type is over 64 bytes, add it to the memory's size, as at least 1 KiB, and double the budget.
+
+A smaller budget still gives the right answers, but slowly. At 8 times the memory's size, a move can replay hundreds of times its distance. At 4 times or less, there may be room for little more than the start and the newest checkpoint, and then **each move past that checkpoint can replay the whole run.**
+
+Going back drops the later checkpoints, so going forward again runs every instruction.
 
 These are from bench/, with 1 MiB of memory, a 64 MiB budget and 200 million instructions, of which one in eight is a store. With no engine, an instruction takes 1.4 ns.
 

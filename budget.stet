@@ -40,7 +40,7 @@ internal fn Sizes.room_in(self, budget: Size) -> Room fails BudgetTooSmall {
   }
 
   // The start may come to need a copy of every page, and so may the newest checkpoint. Without that
-  // one, each step back would replay the whole run.
+  // one, even a step back within an interval would replay the whole run.
   least = Room { pages: 2 * page_count(@memory), checkpoints: 2 }
   needed = @cost(least)
   if budget < needed { fail BudgetTooSmall { budget, needed } }

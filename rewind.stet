@@ -38,7 +38,7 @@ pub unique type Engine<M: Machine> {
 // Wraps a machine whose memory starts as `image`, and stays that size.
 //
 // History never takes more than `budget` bytes, which are reserved at once. That has to be a little
-// over twice the memory's size, and 16 times or more keeps long jumps quick.
+// over twice the memory's size, and it takes 16 times or more to keep moves back quick.
 pub fn Engine.new(
   machine: M,
   take image: List<u8>,

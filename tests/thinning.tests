@@ -1,21 +1,6 @@
-import rewind { BudgetTooSmall, Engine, Machine, Memory }
+import rewind { BudgetTooSmall, Engine }
 import ./scrambler { every_state, first_state, smallest_budget }
-
-// Writes to each of its first `pages` pages in every step, which is the worst case for the budget.
-data Sweeper { pages: Size, count: u8 = 0 }
-
-Sweeper is Machine {
-  fn step(edit self, edit memory: Memory) {
-    @count = @count +% 1
-    for page in 0..@pages { memory.write(page * 256, @count) }
-  }
-
-  fn is_halted(self) -> Bool { false }
-  fn call_depth(self) -> Int { 0 }
-  fn size_in_bytes(self) -> Size { 16 }
-}
-
-fn zeros(pages: Size) -> List<u8> { List.filled(pages * 256, u8(0)) }
+import ./sweeper { Sweeper, zeros }
 
 test "a budget that couldn't keep the start and the newest checkpoint is refused" {
   expect Engine.new(Sweeper { pages: 4 }, zeros(4), 2048) fails BudgetTooSmall { needed: 2304, .. }

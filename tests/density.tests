@@ -1,0 +1,66 @@
+// Checks README.md's table of how much a move back replays, at each budget that it lists. The
+// machine rewrites all its memory between checkpoints. An interval is one instruction here, since
+// thinning only depends on the number of intervals.
+import rewind { Engine }
+import ../memory { steps_run }
+import ./sweeper { Sweeper, zeros }
+
+// With a budget of `times` the memory's size, and a run of `length`, one move back replays at most
+// `jump` times its distance. Stepping all the way there replays at most `walk` times as much.
+table Row  | times: Size | length: Size | jump: Int | walk: Int {
+  short_16 | 16          | 20_000       | 10        | 10
+  short_32 | 32          | 20_000       | 2         | 5
+  short_64 | 64          | 20_000       | 1         | 3
+  long_16  | 16          | 1_000_000    | 40        | 20
+  long_32  | 32          | 1_000_000    | 4         | 7
+  long_64  | 64          | 1_000_000    | 1         | 4
+}
+
+// README.md's size for a machine and its memory.
+fn base_size(machine: Sweeper) -> Int {
+  memory = machine.pages * 256
+  if machine.size <= 64 { max(memory, 2048) } else { 2 * (memory + max(machine.size, 1024)) }
+}
+
+// The worst target in a gap is its last position.
+fn is_dense(checkpoints: [Size], furthest: Int, jump: Int) -> Bool {
+  every at in 1..checkpoints.size {
+    checkpoints[at] - checkpoints[at - 1] <= jump * (furthest - checkpoints[at] + 1)
+  }
+}
+
+fn check_row(row: Row, machine: Sweeper) {
+  var engine = Engine.new(machine, zeros(machine.pages), row.times * base_size(machine), 1)
+  for _ in 0..row.length {
+    engine.step()
+    expect is_dense(engine.checkpoints(), engine.position, row.jump)
+  }
+
+  for distance in 1..=20_000 {
+    engine.step_back()
+    expect is_dense(engine.checkpoints(), row.length, row.jump)
+    expect steps_run(engine.memory) - row.length <= row.walk * distance
+  }
+}
+
+// A machine of 1,056 bytes leaves the least room for pages.
+test "after 20,000 intervals, a move back replays no more than README.md says" {
+  set_time_limit(120s)
+  (pages, size) = each((0, 64), (8, 64), (0, 9000), (8, 100), (32, 1056))
+  check_row(each(Row.short_16, Row.short_32, Row.short_64), Sweeper { pages, size: u32(size) })
+}
+
+test "after a million intervals, a move back replays no more than README.md says" {
+  set_time_limit(300s)
+  check_row(each(Row.long_16, Row.long_32, Row.long_64), Sweeper { pages: 8, size: 64 })
+}
+
+test "at the smallest budget, a move back is quick as far as the newest checkpoint" {
+  var engine = Engine.new(Sweeper { pages: 4 }, zeros(4), 2304, 100)
+  engine.run(10_099)
+  for _ in 0..99 {
+    before = steps_run(engine.memory)
+    engine.step_back()
+    expect steps_run(engine.memory) - before < 100
+  }
+}
