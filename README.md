@@ -54,7 +54,7 @@ A breakpoint is any test of the registers and memory, such as `(cpu, _) => addre
 Your machine reads `memory.bytes`, and stores with `memory.write(address, byte)` or `memory.write_bytes(address, word.le_bytes())`. An address outside memory panics, so test it first if your machine should fault. The machine's own type is copied into each checkpoint, so it can't hold a List. Keep large state, such as video RAM, in the memory. Input has to be in the machine or its image from the start.
 
 ## Budget and speed
-The budget is reserved at once, and covers everything but the live machine and its memory. It has to be about 2.2 times the memory's size, and **it takes 16 times or more to keep moves back quick.** It relies on your `size_in_bytes`.
+The budget is reserved at once, and covers everything but the live machine and its memory. The allocator may round that up by some 11 KB, which history never uses. The budget has to be about 2.2 times the memory's size, and **it takes 16 times or more to keep moves back quick.** It relies on your `size_in_bytes`.
 
 A move back replays from the last checkpoint that isn't after its target. At any budget, that's less than one interval if it doesn't go past the newest checkpoint. Beyond that, it depends on the budget, and grows slowly with the length of the run. Here is the most that a move replays, as a multiple of its distance, for a machine that rewrites all its memory in every interval. The distance is counted from the furthest position that you've reached, plus one interval.
 

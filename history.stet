@@ -119,6 +119,9 @@ fn History.has_slack(self, memory: Memory) -> Bool {
 fn History.thin(edit self, now: Size, edit memory: Memory) {
   claim @checkpoints.size < @capacity
 
+  // The budget is full by now, so it has no room for scratch space.
+  claim never allocates
+
   var density = @checkpoints.size * density_unit
   while density > 0 and @checkpoints.size > 1 and not @has_slack(memory) {
     density = density * 3 / 4

@@ -86,6 +86,7 @@ internal fn Memory.begin_period(edit self) -> Size {
 // Puts back the bytes as they were at a mark, and starts that period again. Later marks are void.
 internal fn Memory.undo_to(edit self, mark: Size) {
   require mark <= @log_size
+  claim never allocates
 
   for index in reverse mark..@log_size {
     (at, saved_at, size) = @locate(@entries[index])

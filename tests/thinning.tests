@@ -6,6 +6,22 @@ test "a budget that couldn't keep the start and the newest checkpoint is refused
   expect Engine.new(Sweeper { pages: 4 }, zeros(4), 2048) fails BudgetTooSmall { needed: 2304, .. }
 }
 
+test "each checkpoint is charged the machine's whole size" {
+  size = each(0, 33, 5000, 1 << 20)
+  expect Engine.new(Sweeper { pages: 0, size: u32(size) }, [], 0) fails refusal
+    and refusal.needed == 2 * (size + 32)
+}
+
+test "the history's size counts each stamp, checkpoint and saved page" {
+  var engine = Engine.new(Sweeper { pages: 3, size: 100 }, zeros(5), 1 << 20, 10)
+  (stamps, checkpoint, page) = (5 * 8, 100 + 32, 256 + 16)
+  expect engine.history_size() == stamps + checkpoint
+  engine.run(25)
+  expect engine.history_size() == stamps + 3 * checkpoint + 9 * page
+  engine.go_to(10)
+  expect engine.history_size() == stamps + 2 * checkpoint + 3 * page
+}
+
 test "with the smallest budget, every state can still be reached" {
   first = first_state(3, 1300, 60)
   var engine = Engine.new(first.machine, first.bytes, smallest_budget(first), 4)
@@ -23,6 +39,10 @@ test "a machine that rewrites all its memory in each step stays within every bud
     for _ in 0..60 {
       engine.step()
       expect engine.history_size() <= budget
+
+      // Each gap has one copy of all four pages.
+      count = engine.checkpoints().size
+      expect engine.history_size() == 4 * 8 + count * (16 + 32) + (count - 1) * 4 * (256 + 16)
       expect engine.checkpoints().last() == engine.position
     }
 

@@ -1,0 +1,52 @@
+// Compares the budget with the heap that an engine really takes, which only a built program shows.
+import rewind { Engine, Machine, Memory }
+import runtime
+import tasks
+
+// The allocator rounds up each of history's five blocks. The most that was seen is 11 KB in all.
+const rounding = 16 << 10
+
+// Writes to each of its first `pages` pages in every step.
+data Cpu<n> { pages: Size, registers: [u64; n] = [0; n] }
+
+Cpu<n> is Machine {
+  fn step(edit self, edit memory: Memory) {
+    for page in 0..@pages { memory.write(page * 256, 1) }
+  }
+
+  fn is_halted(self) -> Bool { false }
+  fn call_depth(self) -> Int { 0 }
+  fn size_in_bytes(self) -> Size { 8 + 8 * n }
+}
+
+fn heap_left() -> Int {
+  runtime.read(:memory_left) else panic("the work has a memory limit")
+}
+
+fn check<M: Machine>(what: Str, machine: M, memory_size: Size, budget: Size) {
+  image = List.filled(memory_size, u8(0))
+  before = heap_left()
+  var engine = Engine.new(machine, image, budget, 1)
+  reserved = before - heap_left()
+  if reserved > budget + rounding { panic("{what}: {reserved} bytes for a budget of {budget}") }
+
+  // No budget here has room for 20,000 checkpoints, so this fills the history and thins it.
+  for target in [20_000, 7_000, 40_000, 0] {
+    engine.go_to(target)
+    used = before - heap_left()
+    if used > reserved {
+      panic("{what}: history grew from {reserved} to {used} bytes")
+    }
+  }
+}
+
+fn main() {
+  // The heap is only counted under a limit.
+  tasks.isolated(limits: tasks.Limits { memory: 1 << 30 }, () => {
+    for budget in [1_000_000, 5_555_555, 16 << 20] {
+      check("many pages", Cpu<1> { pages: 16 }, 1 << 18, budget)
+      check("no pages", Cpu<1> { pages: 0 }, 0, budget)
+      check("a large machine", Cpu<500> { pages: 4 }, 1024, budget)
+    }
+  })
+}
