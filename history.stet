@@ -1,8 +1,8 @@
 // The checkpoints from the start up to the present, and how they're thinned. Their pages are in the
 // Memory's undo log.
 
-import ./machine { Machine }
-import ./memory { Memory, page_count }
+import ./machine { Machine, State }
+import ./memory { Memory, are_marks, page_count }
 
 // A density is in these fractions of 1, since a tight budget needs gaps far wider than their age.
 const density_unit = 4096
@@ -35,9 +35,28 @@ internal type History<M: Machine> {
   }
   claim every method { @capacity == old @capacity }
 
+  claim every later in 0..@checkpoints.size {
+    every at in 0..later { @checkpoints[at].position < @checkpoints[later].position }
+  }
+
+internal spec fn History.newest(self) -> Int { @checkpoints[@checkpoints.size - 1].position }
+
+// The memory can go back to each checkpoint's mark, and is in the newest one's period.
+internal spec fn History.fits(self, memory: Memory) -> Bool {
+  are_marks(@marks, memory.past.size) and @marks[@marks.size - 1] == memory.past.size - 1
+}
+
+// What restoring a checkpoint would give.
+internal spec fn History.state(self, at: Int, memory: Memory) -> State<M> {
+  require 0 <= at < @checkpoints.size
+
+  State { machine: @checkpoints[at].machine, bytes: memory.past.get(@marks[at]) else [] }
+}
+
 internal fn History.new(machine: M, capacity: Size) -> History<M> {
   require capacity >= 2
   claim result.capacity == capacity and identical(result.checkpoints[0].machine, machine)
+  claim result.checkpoints.size == 1
 
   var checkpoints = List<Checkpoint<M>>(), marks = List<Size>()
   checkpoints.reserve_exact(capacity)
@@ -55,6 +74,10 @@ internal fn History.positions(self) -> List<Size> {
 
 // Adds a checkpoint, after thinning the others if that's needed.
 internal fn History.add(edit self, position: Size, machine: M, edit memory: Memory) {
+  proved require @fits(memory) and @newest() < position
+  claim @fits(memory) and @newest() == position
+  claim memory.bytes == old memory.bytes and memory.past[0] == (old memory.past)[0]
+
   if not @has_room(memory) { @thin(position, edit memory) }
   @checkpoints.push(Checkpoint.new(position, machine))
   @marks.push(memory.begin_period())
@@ -63,6 +86,9 @@ internal fn History.add(edit self, position: Size, machine: M, edit memory: Memo
 // Restores the last checkpoint that isn't after `target`, drops the later ones, and returns its
 // position.
 internal fn History.restore(edit self, target: Size, edit machine: M, edit memory: Memory) -> Size {
+  proved require @fits(memory)
+  claim @fits(memory) and memory.past[0] == (old memory.past)[0]
+  claim memory.bytes == memory.past[@marks[@marks.size - 1]]
   claim result <= target
   claim @checkpoints.last() is some(last)
     and result == last.position
@@ -89,11 +115,11 @@ internal fn History.note_depth(edit self, depth: Int) {
 // Returns the end of the last gap in which the call depth was below `depth`.
 internal fn History.end_of_last_gap_below(self, depth: Int, now: Size) -> Size? {
   at = try @checkpoints.find_last_where(checkpoint => checkpoint.lowest_depth < depth)
-  @gap_end(at, now)
+  gap_end(@checkpoints, at, now)
 }
 
-fn History.gap_end(self, at: Size, now: Size) -> Size {
-  @checkpoints.get(at + 1)?.position else now
+fn gap_end<M: Machine>(checkpoints: [Checkpoint<M>], at: Size, now: Size) -> Size {
+  checkpoints.get(at + 1)?.position else now
 }
 
 // How many pages the log may hold when a checkpoint is added. The machine might then write to every
@@ -117,6 +143,9 @@ fn History.has_slack(self, memory: Memory) -> Bool {
 // Lowers the density until there's slack, or only the start is left. Either way there's room, since
 // the start has at most one copy of each page, and the smallest budget holds two.
 fn History.thin(edit self, now: Size, edit memory: Memory) {
+  proved require @fits(memory)
+  claim @fits(memory) and @newest() <= (old self).newest()
+  claim memory.past[0] == (old memory.past)[0]
   claim @checkpoints.size < @capacity
 
   // The budget is full by now, so it has no room for scratch space.
@@ -124,6 +153,9 @@ fn History.thin(edit self, now: Size, edit memory: Memory) {
 
   var density = @checkpoints.size * density_unit
   while density > 0 and @checkpoints.size > 1 and not @has_slack(memory) {
+    invariant @fits(memory) and @newest() <= (old self).newest()
+    invariant memory.past[0] == (old memory.past)[0]
+
     density = density * 3 / 4
     count = @checkpoints.size
     @drop_crowded(now, density)
@@ -134,10 +166,30 @@ fn History.thin(edit self, now: Size, edit memory: Memory) {
 // Drops each checkpoint whose neighbors are close enough together, which is never the start.
 fn History.drop_crowded(edit self, now: Size, density: Int) {
   claim if density == 0 { @checkpoints.size == 1 }
+  claim @checkpoints.size <= old @checkpoints.size
+  claim if @checkpoints.size == old @checkpoints.size { @marks == old @marks }
+  claim @newest() <= (old self).newest()
+  claim every limit: Int {
+    if are_marks(old @marks, limit) { are_marks(@marks, limit) }
+  }
 
   var kept = 1
   for at in 1..@checkpoints.size {
-    gap = @gap_end(at, now) - @checkpoints[kept - 1].position
+    invariant 1 <= kept <= at and if kept == at { @marks == old @marks } else { true }
+    invariant every i in at..@checkpoints.size {
+      identical(@checkpoints[i], (old @checkpoints)[i]) and @marks[i] == (old @marks)[i]
+    }
+
+    invariant every later in 0..kept {
+      @checkpoints[later].position <= (old @checkpoints)[at - 1].position
+        and every i in 0..later { @checkpoints[i].position < @checkpoints[later].position }
+    }
+
+    invariant every limit: Int {
+      if are_marks(old @marks, limit) { are_marks(@marks[..kept], (old @marks)[at - 1] + 1) }
+    }
+
+    gap = gap_end(@checkpoints, at, now) - @checkpoints[kept - 1].position
     if is_narrow(gap, age: now - @checkpoints[at].position, density) {
       depth = min(@checkpoints[kept - 1].lowest_depth, @checkpoints[at].lowest_depth)
       @checkpoints[kept - 1].lowest_depth = depth

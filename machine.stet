@@ -10,6 +10,8 @@ pub trait Machine: Plain {
   // Runs one instruction. The engine never calls this on a machine that has halted. Write it as an
   // `inline fn`, which can double a simple machine's speed.
   step(edit self, edit memory: Memory) uses nothing
+    // It can't change history. This takes no proof from you, since no call that it can make does.
+    claim memory.past == old memory.past
 
   // Whether the machine has stopped for good, as after a halt instruction or a fault.
   is_halted(self) -> Bool uses nothing
@@ -22,3 +24,6 @@ pub trait Machine: Plain {
   // it, but a program can, with `bytes.memory_size(self)`.
   size_in_bytes(self) -> Size uses nothing
 }
+
+// The registers and memory at one position, for claims.
+pub spec data State<M: Machine> { machine: M, bytes: List<u8> }

@@ -8,7 +8,7 @@ pub module
 
 import ./budget as budgets
 import ./history { History }
-import ./machine as machines
+import ./machine as machines { State }
 import ./memory as memories
 
 pub trait Machine = machines.Machine
@@ -33,7 +33,18 @@ pub unique type Engine<M: Machine> {
   interval: Interval,
   sizes: budgets.Sizes,
   history: History<M>,
+  // For proofs, what the engine was given.
+  start: ProofOnly<State<M>>,
 }
+  claim @history.fits(@memory) and @history.newest() <= @position
+
+  // However much has been thinned, position 0 has the registers and memory that the engine was
+  // given.
+  claim identical(@history.state(0, @memory), @start)
+  claim if @position == 0 { identical(@state(), @start) }
+  claim every method { identical(@start, old @start) }
+
+spec fn Engine.state(self) -> State<M> { State { machine: @machine, bytes: @memory.bytes } }
 
 // Wraps a machine whose memory starts as `image`, and stays that size.
 //
@@ -45,6 +56,11 @@ pub fn Engine.new(
   budget: Size,
   interval: Interval = 10_000,
 ) -> Engine<M> fails BudgetTooSmall {
+  claim if succeeds {
+    result.position == 0 and identical(result.start, State { machine, bytes: image })
+  }
+
+  start: ProofOnly<State<M>> = proof_only(State { machine, bytes: image })
   sizes = budgets.Sizes { memory: image.size, machine: machine.size_in_bytes() }
   room = sizes.room_in(budget)
   Engine {
@@ -54,6 +70,7 @@ pub fn Engine.new(
     interval,
     sizes,
     history: History.new(machine, room.checkpoints),
+    start,
   }
 }
 
@@ -73,6 +90,9 @@ pub fn Engine.step_back(edit self) -> ignorable Bool {
 pub fn Engine.go_to(edit self, target: Size) -> ignorable Stop {
   claim result is :arrived | :halted
   claim if result is :arrived { @position == target } else { @position < target }
+
+  // The start can always be reached.
+  claim if target == 0 { result is :arrived and identical(@state(), @start) }
 
   if target < @position { @restore(target) }
   @run(target - @position)
@@ -158,9 +178,15 @@ fn Engine.run_stretch(
 ) -> Stop {
   claim old @position <= @position <= old @position + count
   claim if result is :arrived { @position == old @position + count }
+  claim @history.newest() == (old @history).newest()
 
   var machine = @machine, done = 0, lowest_depth = machine.call_depth(), stop = Stop.arrived
   while done < count {
+    invariant @memory.past == old @memory.past
+    invariant if done == 0 {
+      identical(machine, @machine) and @memory.bytes == old @memory.bytes
+    }
+
     if machine.is_halted() {
       stop = :halted
       break
@@ -222,6 +248,7 @@ fn Engine.find_last_in_gap(
     if is_hit(@machine, @memory) { hit = position }
   }
 
-  @restore(@position)
+  // The engine is out of step with its position here, so its own methods can't be called.
+  @position = @history.restore(@position, edit @machine, edit @memory)
   hit
 }

@@ -1,0 +1,94 @@
+// What the undo log means, and the lemmas about it.
+part of memory
+
+// Marks are in order, and below `limit`.
+internal spec fn are_marks(marks: [Size], limit: Int) -> Bool {
+  every j in 0..marks.size {
+    marks[j] < limit and every i in 0..j { marks[i] <= marks[j] }
+  }
+}
+
+// Each entry is for a real page, and has a slot of the pool to itself.
+spec fn has_own_slots(entries: [Entry], pages: Int) -> Bool {
+  every j in 0..entries.size {
+    entries[j].page < pages
+      and entries[j].slot < entries.size
+      and every i in 0..j { entries[i].slot != entries[j].slot }
+  }
+}
+
+// The first entry in `from..to` that's for the page, or `to` if there's none.
+spec fn oldest_copy(entries: [Entry], from: Int, to: Int, page: Int) -> Int {
+  opaque
+
+  require 0 <= from <= to <= entries.size
+  decreases to - from
+  claim from <= result <= to and (result == to or entries[result].page == page)
+  claim every i in from..result { entries[i].page != page }
+
+  if from == to or entries[from].page == page { return from }
+  oldest_copy(entries, from + 1, to, page)
+}
+
+spec fn oldest_slot(entries: [Entry], from: Int, to: Int, page: Int) -> Int? {
+  require 0 <= from <= to <= entries.size
+
+  at = oldest_copy(entries, from, to, page)
+  if at < to { entries[at].slot } else { none }
+}
+
+// What a byte was at `mark`. That's in its page's oldest copy since then, if the page has one.
+spec fn byte_at(
+  entries: [Entry],
+  mark: Int,
+  end: Int,
+  pool: [u8],
+  bytes: [u8],
+  address: Int,
+) -> u8 {
+  require 0 <= mark <= end <= entries.size and 0 <= address < bytes.size
+
+  slot = oldest_slot(entries, mark, end, address / page_size) else return bytes[address]
+  pool.get(slot * page_size + address % page_size) else 0
+}
+
+// The bytes at each mark from 0 to `last`.
+spec fn past_up_to(
+  last: Int,
+  entries: [Entry],
+  end: Int,
+  pool: [u8],
+  bytes: [u8],
+) -> List<List<u8>> {
+  opaque
+
+  require 0 <= last <= end <= entries.size
+  claim result.size == last + 1
+  claim every mark in 0..last + 1 { result[mark].size == bytes.size }
+  claim every mark in 0..last + 1 {
+    every address in 0..bytes.size {
+      result[mark][address] == byte_at(entries, mark, end, pool, bytes, address)
+    }
+  }
+
+  range_list(0, last + 1).map(mark => {
+    range_list(0, bytes.size).map(address => byte_at(entries, mark, end, pool, bytes, address))
+  })
+}
+
+// A merge has written `from..to` of `entries`, and has `next..end` of the log that it `was` left to
+// read. Together those give each page the copy that it had at `mark`.
+spec fn is_merged(
+  entries: [Entry],
+  from: Int,
+  to: Int,
+  was: [Entry],
+  mark: Int,
+  next: Int,
+  end: Int,
+) -> Bool {
+  0 <= from <= to <= entries.size and 0 <= mark <= next <= end <= was.size and every page: Size {
+    (oldest_slot(entries, from, to, page) else oldest_slot(was, next, end, page))
+      == oldest_slot(was, mark, end, page)
+  }
+}
