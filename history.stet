@@ -1,8 +1,9 @@
 // The checkpoints from the start up to the present, and how they're thinned. Their pages are in the
 // Memory's undo log.
 
-import ./machine { Machine, State }
+import ./machine { Machine }
 import ./memory { Memory, are_marks, page_count }
+import ./plain { State, is_on_run }
 
 // A density is in these fractions of 1, since a tight budget needs gaps far wider than their age.
 const density_unit = 4096
@@ -53,6 +54,24 @@ internal spec fn History.state(self, at: Int, memory: Memory) -> State<M> {
   State { machine: @checkpoints[at].machine, bytes: memory.past.get(@marks[at]) else [] }
 }
 
+// Each checkpoint has the state that the run from `start` has at its position.
+internal spec fn History.records(self, start: State<M>, memory: Memory) -> Bool {
+  every at in 0..@checkpoints.size {
+    is_on_run(start, @checkpoints[at].position, @state(at, memory))
+  }
+}
+
+// This checkpoint is one that the history `was` had, with the same registers and mark.
+spec fn History.is_kept_from(self, at: Int, was: History<M>) -> Bool {
+  require 0 <= at < @checkpoints.size and at < @marks.size
+
+  any from in 0..was.checkpoints.size {
+    @checkpoints[at].position == was.checkpoints[from].position
+      and identical(@checkpoints[at].machine, was.checkpoints[from].machine)
+      and @marks[at] == was.marks[from]
+  }
+}
+
 internal fn History.new(machine: M, capacity: Size) -> History<M> {
   require capacity >= 2
   claim result.capacity == capacity and identical(result.checkpoints[0].machine, machine)
@@ -76,6 +95,13 @@ internal fn History.positions(self) -> List<Size> {
 internal fn History.add(edit self, position: Size, machine: M, edit memory: Memory) {
   proved require @fits(memory) and @newest() < position
   claim @fits(memory) and @newest() == position
+  claim every start: State<M> {
+    if (old self).records(start, old memory)
+        and is_on_run(start, position, State { machine, bytes: memory.bytes }) {
+      @records(start, memory)
+    }
+  }
+
   claim memory.bytes == old memory.bytes and memory.past[0] == (old memory.past)[0]
 
   if not @has_room(memory) { @thin(position, edit memory) }
@@ -88,6 +114,10 @@ internal fn History.add(edit self, position: Size, machine: M, edit memory: Memo
 internal fn History.restore(edit self, target: Size, edit machine: M, edit memory: Memory) -> Size {
   proved require @fits(memory)
   claim @fits(memory) and memory.past[0] == (old memory.past)[0]
+  claim every start: State<M> {
+    if (old self).records(start, old memory) { @records(start, memory) }
+  }
+
   claim memory.bytes == memory.past[@marks[@marks.size - 1]]
   claim result <= target
   claim @checkpoints.last() is some(last)
@@ -146,6 +176,10 @@ fn History.thin(edit self, now: Size, edit memory: Memory) {
   proved require @fits(memory)
   claim @fits(memory) and @newest() <= (old self).newest()
   claim memory.past[0] == (old memory.past)[0]
+  claim every start: State<M> {
+    if (old self).records(start, old memory) { @records(start, memory) }
+  }
+
   claim @checkpoints.size < @capacity
 
   // The budget is full by now, so it has no room for scratch space.
@@ -155,6 +189,9 @@ fn History.thin(edit self, now: Size, edit memory: Memory) {
   while density > 0 and @checkpoints.size > 1 and not @has_slack(memory) {
     invariant @fits(memory) and @newest() <= (old self).newest()
     invariant memory.past[0] == (old memory.past)[0]
+    invariant every start: State<M> {
+      if (old self).records(start, old memory) { @records(start, memory) }
+    }
 
     density = density * 3 / 4
     count = @checkpoints.size
@@ -173,8 +210,11 @@ fn History.drop_crowded(edit self, now: Size, density: Int) {
     if are_marks(old @marks, limit) { are_marks(@marks, limit) }
   }
 
+  claim every at in 0..@checkpoints.size { @is_kept_from(at, old self) }
+
   var kept = 1
   for at in 1..@checkpoints.size {
+    invariant every i in 0..kept { @is_kept_from(i, old self) }
     invariant 1 <= kept <= at and if kept == at { @marks == old @marks } else { true }
     invariant every i in at..@checkpoints.size {
       identical(@checkpoints[i], (old @checkpoints)[i]) and @marks[i] == (old @marks)[i]

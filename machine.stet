@@ -24,6 +24,3 @@ pub trait Machine: Plain {
   // it, but a program can, with `bytes.memory_size(self)`.
   size_in_bytes(self) -> Size uses nothing
 }
-
-// The registers and memory at one position, for claims.
-pub spec data State<M: Machine> { machine: M, bytes: List<u8> }

@@ -8,8 +8,9 @@ pub module
 
 import ./budget as budgets
 import ./history { History }
-import ./machine as machines { State }
+import ./machine as machines
 import ./memory as memories
+import ./plain { State, halt_ends_run, is_deterministic, is_on_run, state_at, step_stays_on_run }
 
 pub trait Machine = machines.Machine
 pub type Memory = memories.Memory
@@ -34,7 +35,7 @@ pub unique type Engine<M: Machine> {
   sizes: budgets.Sizes,
   history: History<M>,
   // For proofs, what the engine was given.
-  start: ProofOnly<State<M>>,
+  internal readonly start: ProofOnly<State<M>>,
 }
   claim @history.fits(@memory) and @history.newest() <= @position
 
@@ -43,6 +44,10 @@ pub unique type Engine<M: Machine> {
   claim identical(@history.state(0, @memory), @start)
   claim if @position == 0 { identical(@state(), @start) }
   claim every method { identical(@start, old @start) }
+
+  // However it got to this position, it has the registers and memory that a plain run has there.
+  claim is_on_run(@start, @position, @state())
+  claim @history.records(@start, @memory)
 
 spec fn Engine.state(self) -> State<M> { State { machine: @machine, bytes: @memory.bytes } }
 
@@ -91,11 +96,17 @@ pub fn Engine.go_to(edit self, target: Size) -> ignorable Stop {
   claim result is :arrived | :halted
   claim if result is :arrived { @position == target } else { @position < target }
 
+  claim if is_deterministic<M>() {
+    (result is :arrived) == (state_at(@start, target) is not none)
+  }
+
   // The start can always be reached.
   claim if target == 0 { result is :arrived and identical(@state(), @start) }
 
   if target < @position { @restore(target) }
-  @run(target - @position)
+  stop = @run(target - @position)
+  proof halt_ends_run(@start, @position, @state(), target)
+  stop
 }
 
 // Runs `count` instructions, or until the machine halts.
@@ -104,7 +115,7 @@ pub fn Engine.run(edit self, count: Size) -> ignorable Stop {
   claim if result is :arrived {
     @position == old @position + count
   } else {
-    @position < old @position + count
+    @position < old @position + count and @machine.is_halted()
   }
 
   @run_to_breakpoint(count, (_, _) => false)
@@ -117,6 +128,15 @@ pub fn Engine.run_to_breakpoint(
   limit: Size,
   is_hit: pure fn(M, Memory) -> Bool uses nothing,
 ) -> Stop {
+  claim if result is :arrived { @position == old @position + limit }
+  claim old @position <= @position <= old @position + limit and result is not :start
+  claim if result is :halted { @position < old @position + limit and @machine.is_halted() }
+  claim if result is :breakpoint {
+    any machine: M {
+      any memory: Memory { is_hit(machine, memory) }
+    }
+  }
+
   var left = limit
   while left > 0 {
     decreases left
@@ -178,11 +198,14 @@ fn Engine.run_stretch(
 ) -> Stop {
   claim old @position <= @position <= old @position + count
   claim if result is :arrived { @position == old @position + count }
+  claim result is not :start
+  claim if result is :halted { @position < old @position + count and @machine.is_halted() }
   claim @history.newest() == (old @history).newest()
 
   var machine = @machine, done = 0, lowest_depth = machine.call_depth(), stop = Stop.arrived
   while done < count {
     invariant @memory.past == old @memory.past
+    invariant is_on_run(@start, @position + done, State { machine, bytes: @memory.bytes })
     invariant if done == 0 {
       identical(machine, @machine) and @memory.bytes == old @memory.bytes
     }
@@ -192,6 +215,7 @@ fn Engine.run_stretch(
       break
     }
 
+    proof step_stays_on_run(@start, @position + done, machine, @memory)
     machine.step(edit @memory)
     done += 1
     lowest_depth = min(lowest_depth, machine.call_depth())
@@ -242,8 +266,11 @@ fn Engine.find_last_in_gap(
   claim @position < end
 
   @restore(end - 1)
+  spec past = @memory.past
   var hit: Size? = if is_hit(@machine, @memory) { @position } else { none }
   for position in @position + 1..end {
+    invariant @memory.past == past
+
     @machine.step(edit @memory)
     if is_hit(@machine, @memory) { hit = position }
   }

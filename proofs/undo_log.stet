@@ -92,3 +92,19 @@ spec fn is_merged(
       == oldest_slot(was, mark, end, page)
   }
 }
+
+// A Memory is unique, so a claim can't step a machine on one without this.
+internal fn Memory.duplicate(self) -> Memory {
+  claim identical(result, self)
+
+  Memory {
+    bytes: @bytes,
+    stamps: @stamps,
+    period: @period,
+    entries: @entries,
+    log_size: @log_size,
+    pool: @pool,
+    capacity: @capacity,
+    past: @past,
+  }
+}

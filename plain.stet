@@ -1,0 +1,73 @@
+// The plain run that the engine's claims compare it with. It steps forward from the start, and has
+// no checkpoints. Only proofs use it.
+
+import ./machine { Machine }
+import ./memory { Memory, page_count }
+
+// The registers and memory at one position.
+pub data State<M: Machine> { machine: M, bytes: List<u8> }
+
+// The state after `position` instructions, or none if the machine halts or panics before then.
+pub spec fn state_at<M: Machine>(start: State<M>, position: Int) -> State<M>? {
+  if position <= 0 { return start }
+  next(try state_at(start, position - 1))
+}
+
+spec fn next<M: Machine>(state: State<M>) -> State<M>? {
+  opaque
+  if stepped_plainly(state) returns some(after) { return after }
+  none
+}
+
+// A step depends only on the registers and the bytes, and not on the log that's beside them. The
+// log is private, so a machine can't read it, but a proof can't use that as a reason.
+pub spec fn is_deterministic<M: Machine>() -> Bool {
+  opaque
+  every machine: M {
+    every memory: Memory {
+      if stepped(machine, memory) returns some(after) {
+        identical(next(State { machine, bytes: memory.bytes }), after)
+      }
+    }
+  }
+}
+
+// If the machine is deterministic, the plain run has this state at this position.
+pub spec fn is_on_run<M: Machine>(start: State<M>, position: Int, state: State<M>) -> Bool {
+  opaque
+  not is_deterministic<M>() or identical(state_at(start, position), state)
+}
+
+internal fn stepped<M: Machine>(take machine: M, memory: Memory) -> State<M>? {
+  if machine.is_halted() { return none }
+  var scratch = memory.duplicate()
+  machine.step(edit scratch)
+  State { machine, bytes: scratch.bytes }
+}
+
+fn stepped_plainly<M: Machine>(state: State<M>) -> State<M>? {
+  stepped(state.machine, Memory.new(state.bytes, page_count(state.bytes.size)))
+}
+
+internal proof fn step_stays_on_run<M: Machine>(
+  start: State<M>,
+  position: Int,
+  machine: M,
+  memory: Memory,
+) {
+  require position >= 0 and is_on_run(start, position, State { machine, bytes: memory.bytes })
+  claim if stepped(machine, memory) returns some(after) { is_on_run(start, position + 1, after) }
+}
+
+internal proof fn halt_ends_run<M: Machine>(
+  start: State<M>,
+  position: Int,
+  state: State<M>,
+  later: Int,
+) {
+  require position >= 0 and is_on_run(start, position, state)
+  claim if is_deterministic<M>() { state_at(start, position) is not none }
+  claim if is_deterministic<M>() and position < later and state.machine.is_halted() returns true {
+    state_at(start, later) is none
+  }
+}

@@ -1,0 +1,16 @@
+// A mistake in the plain run could make the engine's claims say nothing, so it's tested too.
+import ./tests/scrambler { every_state, first_state }
+
+type MemorySize = Int where 0 <= it <= 1500
+
+test "the plain run is the model's, whatever the log holds" (seed: u64, size: MemorySize) {
+  states = every_state(first_state(seed, size, 40))
+  var machine = states[0].machine, memory = Memory.new(states[0].bytes, 40 * page_count(size))
+  for at, state in states {
+    expected = states.get(at + 1).map(after => State { machine: after.machine, bytes: after.bytes })
+    expect stepped_plainly(State { machine: state.machine, bytes: state.bytes }) == expected
+    expect stepped(machine, memory) == expected
+    if at < 40 { machine.step(edit memory) }
+    if at % 3 == 0 { _ = memory.begin_period() }
+  }
+}

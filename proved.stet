@@ -1,0 +1,33 @@
+// The rules of SPEC.md that take several calls. Nothing calls these, so they and the engine's
+// methods are proved here for any machine, and not only for the ones in this folder.
+
+import ./plain { State, is_deterministic }
+import ./rewind { Engine, Machine }
+
+// Going back and then forward again gives exactly the same registers and memory.
+pub fn go_and_come_back<M: Machine>(edit engine: Engine<M>, target: Size) {
+  claim if is_deterministic<M>() {
+    engine.position == old engine.position
+      and identical(engine.machine, old engine.machine)
+      and engine.memory.bytes == old engine.memory.bytes
+  }
+
+  position = engine.position
+  engine.go_to(target)
+  engine.go_to(position)
+}
+
+// Thinning never makes the start unreachable, whatever the budget and the length of the run.
+pub fn run_and_restart<M: Machine>(
+  machine: M,
+  image: List<u8>,
+  budget: Size,
+  count: Size,
+) -> State<M> {
+  claim if succeeds { identical(result.machine, machine) and result.bytes == image }
+
+  var engine = Engine.new(machine, image, budget)
+  engine.run(count)
+  engine.go_to(0)
+  State { machine: engine.machine, bytes: engine.memory.bytes }
+}
