@@ -38,6 +38,36 @@ pub spec fn is_on_run<M: Machine>(start: State<M>, position: Int, state: State<M
   not is_deterministic<M>() or identical(state_at(start, position), state)
 }
 
+// If the machine is deterministic, the plain run gets this far.
+internal spec fn reaches<M: Machine>(start: State<M>, position: Int) -> Bool {
+  not is_deterministic<M>() or state_at(start, position) is not none
+}
+
+// A breakpoint's test gives this answer for the registers and bytes that the run has at `position`.
+pub spec fn answers<M: Machine>(
+  start: State<M>,
+  position: Int,
+  is_hit: pure fn(M, Memory) -> Bool uses nothing,
+  answer: Bool,
+) -> Bool {
+  opaque
+  any machine: M {
+    any memory: Memory {
+      is_on_run(start, position, State { machine, bytes: memory.bytes })
+        and ask(is_hit, machine, memory) returns _
+        and ask(is_hit, machine, memory) == answer
+    }
+  }
+}
+
+fn ask<M: Machine>(
+  is_hit: pure fn(M, Memory) -> Bool uses nothing,
+  machine: M,
+  memory: Memory,
+) -> Bool? {
+  is_hit(machine, memory)
+}
+
 internal fn stepped<M: Machine>(take machine: M, memory: Memory) -> State<M>? {
   if machine.is_halted() { return none }
   var scratch = memory.duplicate()
@@ -70,4 +100,30 @@ internal proof fn halt_ends_run<M: Machine>(
   claim if is_deterministic<M>() and position < later and state.machine.is_halted() returns true {
     state_at(start, later) is none
   }
+}
+
+internal proof fn answer_counts<M: Machine>(
+  start: State<M>,
+  position: Int,
+  is_hit: pure fn(M, Memory) -> Bool uses nothing,
+  machine: M,
+  memory: Memory,
+) {
+  require is_on_run(start, position, State { machine, bytes: memory.bytes })
+  claim if ask(is_hit, machine, memory) returns some(answer) {
+    answers(start, position, is_hit, answer)
+  }
+}
+
+internal proof fn replay_stays_on_run<M: Machine>(
+  start: State<M>,
+  position: Int,
+  machine: M,
+  memory: Memory,
+  later: Int,
+) {
+  require 0 <= position < later
+    and is_on_run(start, position, State { machine, bytes: memory.bytes })
+  require reaches(start, later)
+  claim not is_deterministic<M>() or (machine.is_halted() returns _ and not machine.is_halted())
 }

@@ -1,7 +1,7 @@
 // The rules of SPEC.md that take several calls. Nothing calls these, so they and the engine's
 // methods are proved here for any machine, and not only for the ones in this folder.
 
-import ./plain { State, is_deterministic }
+import ./plain { State, is_deterministic, state_at }
 import ./rewind { Engine, Machine }
 
 // Going back and then forward again gives exactly the same registers and memory.
@@ -30,4 +30,23 @@ pub fn run_and_restart<M: Machine>(
   engine.run(count)
   engine.go_to(0)
   State { machine: engine.machine, bytes: engine.memory.bytes }
+}
+
+// Running backward stops at the most recent hit, for any test of the registers and bytes.
+pub fn run_back<M: Machine>(
+  edit engine: Engine<M>,
+  is_hit: pure fn(M, [u8]) -> Bool uses nothing,
+) -> Bool {
+  claim if is_deterministic<M>() and result {
+    engine.position < old engine.position and is_hit(engine.machine, engine.memory.bytes)
+  }
+
+  claim result or engine.position == 0
+  claim if is_deterministic<M>() {
+    every at in engine.position + Int(result)..old engine.position {
+      state_at(engine.start, at) is some(state) and not is_hit(state.machine, state.bytes)
+    }
+  }
+
+  engine.run_back_to_breakpoint((machine, memory) => is_hit(machine, memory.bytes)) is :breakpoint
 }

@@ -10,7 +10,10 @@ import ./budget as budgets
 import ./history { History }
 import ./machine as machines
 import ./memory as memories
-import ./plain { State, halt_ends_run, is_deterministic, is_on_run, state_at, step_stays_on_run }
+import ./plain {
+  State, answer_counts, answers, halt_ends_run, is_deterministic, is_on_run, reaches,
+  replay_stays_on_run, state_at, step_stays_on_run,
+}
 
 pub trait Machine = machines.Machine
 pub type Memory = memories.Memory
@@ -131,16 +134,22 @@ pub fn Engine.run_to_breakpoint(
   claim if result is :arrived { @position == old @position + limit }
   claim old @position <= @position <= old @position + limit and result is not :start
   claim if result is :halted { @position < old @position + limit and @machine.is_halted() }
+
+  // It stops at the first hit.
   claim if result is :breakpoint {
-    any machine: M {
-      any memory: Memory { is_hit(machine, memory) }
-    }
+    @position > old @position and answers(@start, @position, is_hit, true)
+  }
+
+  claim every at in old @position + 1..@position + Int(result is not :breakpoint) {
+    answers(@start, at, is_hit, false)
   }
 
   var left = limit
   while left > 0 {
     decreases left
     invariant @position + left == old @position + limit
+    invariant identical(@start, old @start)
+    invariant every at in old @position + 1..@position + 1 { answers(@start, at, is_hit, false) }
 
     start = @position
     due = @interval - start % @interval
@@ -159,6 +168,19 @@ pub fn Engine.run_back_to_breakpoint(
   edit self,
   is_hit: pure fn(M, Memory) -> Bool uses nothing,
 ) -> Stop {
+  // It stops at the most recent hit, and only goes on to the start if there's none.
+  claim result is :breakpoint | :start
+  claim if result is :start { @position == 0 }
+  claim if is_deterministic<M>() and result is :breakpoint {
+    @position < old @position and answers(@start, @position, is_hit, true)
+  }
+
+  claim if is_deterministic<M>() {
+    every at in @position + Int(result is :breakpoint)..old @position {
+      answers(@start, at, is_hit, false)
+    }
+  }
+
   hit = @find_last(@position, is_hit)
   @go_to(hit else 0)
   if hit is none { :start } else { :breakpoint }
@@ -200,11 +222,20 @@ fn Engine.run_stretch(
   claim if result is :arrived { @position == old @position + count }
   claim result is not :start
   claim if result is :halted { @position < old @position + count and @machine.is_halted() }
+  claim if result is :breakpoint {
+    @position > old @position and answers(@start, @position, is_hit, true)
+  }
+
+  claim every at in old @position + 1..@position + Int(result is not :breakpoint) {
+    answers(@start, at, is_hit, false)
+  }
+
   claim @history.newest() == (old @history).newest()
 
   var machine = @machine, done = 0, lowest_depth = machine.call_depth(), stop = Stop.arrived
   while done < count {
     invariant @memory.past == old @memory.past
+    invariant every at in @position + 1..@position + done + 1 { answers(@start, at, is_hit, false) }
     invariant is_on_run(@start, @position + done, State { machine, bytes: @memory.bytes })
     invariant if done == 0 {
       identical(machine, @machine) and @memory.bytes == old @memory.bytes
@@ -219,6 +250,7 @@ fn Engine.run_stretch(
     machine.step(edit @memory)
     done += 1
     lowest_depth = min(lowest_depth, machine.call_depth())
+    proof answer_counts(@start, @position + done, is_hit, machine, @memory)
     if is_hit(machine, @memory) {
       stop = :breakpoint
       break
@@ -232,9 +264,25 @@ fn Engine.run_stretch(
 }
 
 fn Engine.restore(edit self, target: Size) {
-  claim @position <= target
+  claim @position <= target and @position == @history.newest()
 
   @position = @history.restore(target, edit @machine, edit @memory)
+}
+
+// `hit` is the last position in `from..end` where `is_hit` is true, or none if there isn't one.
+spec fn is_last_hit<M: Machine>(
+  start: State<M>,
+  hit: Int?,
+  from: Int,
+  end: Int,
+  is_hit: pure fn(M, Memory) -> Bool uses nothing,
+) -> Bool {
+  match hit {
+    none => every at in from..end { answers(start, at, is_hit, false) }
+    some(last) => from <= last < end
+      and answers(start, last, is_hit, true)
+      and every at in last + 1..end { answers(start, at, is_hit, false) }
+  }
 }
 
 // Returns the last position before `end` where `is_hit` is true. It tries one gap at a time, newest
@@ -244,9 +292,14 @@ fn Engine.find_last(
   end: Size,
   is_hit: pure fn(M, Memory) -> Bool uses nothing,
 ) -> Size? {
+  proved require reaches(@start, end)
+  claim is_last_hit(@start, result, 0, end, is_hit)
+
   var gap_end = end
   while gap_end > 0 {
     decreases gap_end
+    invariant gap_end <= end and identical(@start, old @start) and reaches(@start, gap_end)
+    invariant is_last_hit(@start, none, gap_end, end, is_hit)
 
     if @find_last_in_gap(gap_end, is_hit) is some(hit) { return hit }
     gap_end = @position
@@ -263,15 +316,22 @@ fn Engine.find_last_in_gap(
   is_hit: pure fn(M, Memory) -> Bool uses nothing,
 ) -> Size? {
   require end > 0
-  claim @position < end
+  proved require reaches(@start, end)
+  claim @position < end and is_last_hit(@start, result, @position, end, is_hit)
 
   @restore(end - 1)
   spec past = @memory.past
+  proof answer_counts(@start, @position, is_hit, @machine, @memory)
   var hit: Size? = if is_hit(@machine, @memory) { @position } else { none }
   for position in @position + 1..end {
     invariant @memory.past == past
+    invariant is_on_run(@start, position - 1, State { machine: @machine, bytes: @memory.bytes })
+    invariant is_last_hit(@start, hit, @position, position, is_hit)
 
+    proof replay_stays_on_run(@start, position - 1, @machine, @memory, end)
+    proof step_stays_on_run(@start, position - 1, @machine, @memory)
     @machine.step(edit @memory)
+    proof answer_counts(@start, position, is_hit, @machine, @memory)
     if is_hit(@machine, @memory) { hit = position }
   }
 
