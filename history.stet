@@ -3,7 +3,7 @@
 
 import ./machine { Machine }
 import ./memory { Memory, are_marks, page_count }
-import ./plain { State, is_on_run }
+import ./plain { State, depth_counts, is_on_run, stays_in }
 
 // A density is in these fractions of 1, since a tight budget needs gaps far wider than their age.
 const density_unit = 4096
@@ -61,6 +61,21 @@ internal spec fn History.records(self, start: State<M>, memory: Memory) -> Bool 
   }
 }
 
+// No gap of the run before `end` has a call depth below the one that's noted for it.
+internal spec fn History.knows_depths(self, start: State<M>, end: Int) -> Bool {
+  every at in 0..@checkpoints.size {
+    covers(
+      @checkpoints[at],
+      start,
+      if at + 1 < @checkpoints.size { @checkpoints[at + 1].position } else { end },
+    )
+  }
+}
+
+spec fn covers<M: Machine>(checkpoint: Checkpoint<M>, start: State<M>, end: Int) -> Bool {
+  stays_in(start, checkpoint.position, end, checkpoint.lowest_depth)
+}
+
 // This checkpoint is one that the history `was` had, with the same registers and mark.
 spec fn History.is_kept_from(self, at: Int, was: History<M>) -> Bool {
   require 0 <= at < @checkpoints.size and at < @marks.size
@@ -75,7 +90,7 @@ spec fn History.is_kept_from(self, at: Int, was: History<M>) -> Bool {
 internal fn History.new(machine: M, capacity: Size) -> History<M> {
   require capacity >= 2
   claim result.capacity == capacity and identical(result.checkpoints[0].machine, machine)
-  claim result.checkpoints.size == 1
+  claim result.checkpoints.size == 1 and result.checkpoints[0].lowest_depth == machine.call_depth()
 
   var checkpoints = List<Checkpoint<M>>(), marks = List<Size>()
   checkpoints.reserve_exact(capacity)
@@ -102,6 +117,13 @@ internal fn History.add(edit self, position: Size, machine: M, edit memory: Memo
     }
   }
 
+  claim every start: State<M> {
+    if (old self).knows_depths(start, position)
+        and is_on_run(start, position, State { machine, bytes: memory.bytes }) {
+      @knows_depths(start, position + 1)
+    }
+  }
+
   claim memory.bytes == old memory.bytes and memory.past[0] == (old memory.past)[0]
 
   if not @has_room(memory) { @thin(position, edit memory) }
@@ -116,6 +138,12 @@ internal fn History.restore(edit self, target: Size, edit machine: M, edit memor
   claim @fits(memory) and memory.past[0] == (old memory.past)[0]
   claim every start: State<M> {
     if (old self).records(start, old memory) { @records(start, memory) }
+  }
+
+  claim every start: State<M> {
+    if (old self).records(start, old memory) and (old self).knows_depths(start, 0) {
+      @knows_depths(start, result + 1)
+    }
   }
 
   claim memory.bytes == memory.past[@marks[@marks.size - 1]]
@@ -144,6 +172,23 @@ internal fn History.note_depth(edit self, depth: Int) {
 
 // Returns the end of the last gap in which the call depth was below `depth`.
 internal fn History.end_of_last_gap_below(self, depth: Int, now: Size) -> Size? {
+  proved require @newest() <= now
+  claim (result else 0) <= now
+  claim every start: State<M> {
+    if @knows_depths(start, now) { stays_in(start, result else 0, now, depth) }
+  }
+
+  prove every start: State<M> {
+    every from in 0..@checkpoints.size {
+      if @knows_depths(start, now)
+          and every i in from..@checkpoints.size { @checkpoints[i].lowest_depth >= depth } {
+        stays_in(start, @checkpoints[from].position, now, depth)
+      }
+    }
+  } by {
+    gaps_join(self, start, from, now, depth)
+  }
+
   at = try @checkpoints.find_last_where(checkpoint => checkpoint.lowest_depth < depth)
   gap_end(@checkpoints, at, now)
 }
@@ -180,6 +225,10 @@ fn History.thin(edit self, now: Size, edit memory: Memory) {
     if (old self).records(start, old memory) { @records(start, memory) }
   }
 
+  claim every start: State<M> {
+    if (old self).knows_depths(start, now) { @knows_depths(start, now) }
+  }
+
   claim @checkpoints.size < @capacity
 
   // The budget is full by now, so it has no room for scratch space.
@@ -189,6 +238,10 @@ fn History.thin(edit self, now: Size, edit memory: Memory) {
   while density > 0 and @checkpoints.size > 1 and not @has_slack(memory) {
     invariant @fits(memory) and @newest() <= (old self).newest()
     invariant memory.past[0] == (old memory.past)[0]
+    invariant every start: State<M> {
+      if (old self).knows_depths(start, now) { @knows_depths(start, now) }
+    }
+
     invariant every start: State<M> {
       if (old self).records(start, old memory) { @records(start, memory) }
     }
@@ -211,9 +264,23 @@ fn History.drop_crowded(edit self, now: Size, density: Int) {
   }
 
   claim every at in 0..@checkpoints.size { @is_kept_from(at, old self) }
+  claim every start: State<M> {
+    if (old self).knows_depths(start, now) { @knows_depths(start, now) }
+  }
 
   var kept = 1
   for at in 1..@checkpoints.size {
+    invariant every start: State<M> {
+      if (old self).knows_depths(start, now) {
+        (every i in 0..kept - 1 { covers(@checkpoints[i], start, @checkpoints[i + 1].position) })
+          and covers(
+            @checkpoints[kept - 1],
+            start,
+            if at < @checkpoints.size { (old @checkpoints)[at].position } else { now },
+          )
+      }
+    }
+
     invariant every i in 0..kept { @is_kept_from(i, old self) }
     invariant 1 <= kept <= at and if kept == at { @marks == old @marks } else { true }
     invariant every i in at..@checkpoints.size {
@@ -249,4 +316,22 @@ fn History.drop_crowded(edit self, now: Size, density: Int) {
 // about the same share of the distance, however far that is. At density 0, any gap will do.
 fn is_narrow(gap: Int, age: Size, density: Int) -> Bool {
   i128(gap) * density <= i128(age) * density_unit
+}
+
+proof fn gaps_join<M: Machine>(
+  history: History<M>,
+  start: State<M>,
+  from: Int,
+  end: Int,
+  depth: Int,
+) {
+  require 0 <= from < history.checkpoints.size
+  decreases history.checkpoints.size - from
+  claim if history.knows_depths(start, end) and every at in from..history.checkpoints.size {
+    history.checkpoints[at].lowest_depth >= depth
+  } {
+    stays_in(start, history.checkpoints[from].position, end, depth)
+  }
+
+  if from + 1 < history.checkpoints.size { gaps_join(history, start, from + 1, end, depth) }
 }

@@ -43,6 +43,24 @@ internal spec fn reaches<M: Machine>(start: State<M>, position: Int) -> Bool {
   not is_deterministic<M>() or state_at(start, position) is not none
 }
 
+pub spec fn has_halted<M: Machine>(machine: M) -> Bool {
+  opaque
+  machine.is_halted() returns _ and machine.is_halted()
+}
+
+// The plain run's call depth at a position that it reaches.
+pub spec fn depth_at<M: Machine>(start: State<M>, position: Int) -> Int {
+  opaque
+  state = state_at(start, position) else return 0
+  if state.machine.call_depth() returns depth { return depth }
+  0
+}
+
+// If the machine is deterministic, its call depth is at least `depth` all through `from..end`.
+pub spec fn stays_in<M: Machine>(start: State<M>, from: Int, end: Int, depth: Int) -> Bool {
+  not is_deterministic<M>() or every at in from..end { depth_at(start, at) >= depth }
+}
+
 // A breakpoint's test gives this answer for the registers and bytes that the run has at `position`.
 pub spec fn answers<M: Machine>(
   start: State<M>,
@@ -97,7 +115,7 @@ internal proof fn halt_ends_run<M: Machine>(
 ) {
   require position >= 0 and is_on_run(start, position, state)
   claim if is_deterministic<M>() { state_at(start, position) is not none }
-  claim if is_deterministic<M>() and position < later and state.machine.is_halted() returns true {
+  claim if is_deterministic<M>() and position < later and has_halted(state.machine) {
     state_at(start, later) is none
   }
 }
@@ -126,4 +144,15 @@ internal proof fn replay_stays_on_run<M: Machine>(
     and is_on_run(start, position, State { machine, bytes: memory.bytes })
   require reaches(start, later)
   claim not is_deterministic<M>() or (machine.is_halted() returns _ and not machine.is_halted())
+}
+
+internal proof fn depth_counts<M: Machine>(start: State<M>, position: Int, state: State<M>) {
+  require is_on_run(start, position, state)
+  claim if is_deterministic<M>() and state.machine.call_depth() returns depth {
+    depth_at(start, position) == depth
+  }
+}
+
+internal proof fn reaches_earlier<M: Machine>(start: State<M>, earlier: Int, later: Int) {
+  claim if earlier <= later and reaches(start, later) { reaches(start, earlier) }
 }

@@ -1,7 +1,7 @@
 // The rules of SPEC.md that take several calls. Nothing calls these, so they and the engine's
 // methods are proved here for any machine, and not only for the ones in this folder.
 
-import ./plain { State, is_deterministic, state_at }
+import ./plain { State, depth_at, depth_counts, is_deterministic, state_at, stays_in }
 import ./rewind { Engine, Machine }
 
 // Going back and then forward again gives exactly the same registers and memory.
@@ -49,4 +49,24 @@ pub fn run_back<M: Machine>(
   }
 
   engine.run_back_to_breakpoint((machine, memory) => is_hit(machine, memory.bytes)) is :breakpoint
+}
+
+// Returning to the entry goes to just after the last position that was outside the function.
+pub fn return_to_entry<M: Machine>(edit engine: Engine<M>) -> Bool {
+  spec depth = old engine.machine.call_depth()
+
+  claim if is_deterministic<M>() and result {
+    1 <= engine.position <= old engine.position
+      and depth_at(engine.start, engine.position - 1) < depth
+  }
+
+  claim if is_deterministic<M>() { result or engine.position == 0 }
+  claim stays_in(engine.start, engine.position, old engine.position, depth)
+
+  proof depth_counts(engine.start, engine.position, State {
+    machine: engine.machine,
+    bytes: engine.memory.bytes,
+  })
+
+  engine.run_back_to_entry() is :arrived
 }

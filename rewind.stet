@@ -11,8 +11,9 @@ import ./history { History }
 import ./machine as machines
 import ./memory as memories
 import ./plain {
-  State, answer_counts, answers, halt_ends_run, is_deterministic, is_on_run, reaches,
-  replay_stays_on_run, state_at, step_stays_on_run,
+  State, answer_counts, answers, depth_at, depth_counts, stays_in, halt_ends_run, has_halted,
+  is_deterministic, is_on_run, reaches, reaches_earlier, replay_stays_on_run, state_at,
+  step_stays_on_run,
 }
 
 pub trait Machine = machines.Machine
@@ -50,7 +51,7 @@ pub unique type Engine<M: Machine> {
 
   // However it got to this position, it has the registers and memory that a plain run has there.
   claim is_on_run(@start, @position, @state())
-  claim @history.records(@start, @memory)
+  claim @history.records(@start, @memory) and @history.knows_depths(@start, @position + 1)
 
 spec fn Engine.state(self) -> State<M> { State { machine: @machine, bytes: @memory.bytes } }
 
@@ -71,6 +72,7 @@ pub fn Engine.new(
   start: ProofOnly<State<M>> = proof_only(State { machine, bytes: image })
   sizes = budgets.Sizes { memory: image.size, machine: machine.size_in_bytes() }
   room = sizes.room_in(budget)
+  proof depth_counts(start, 0, start)
   Engine {
     machine,
     memory: Memory.new(image, room.pages),
@@ -103,9 +105,13 @@ pub fn Engine.go_to(edit self, target: Size) -> ignorable Stop {
     (result is :arrived) == (state_at(@start, target) is not none)
   }
 
+  claim if is_deterministic<M>() and target <= old @position { result is :arrived }
+
   // The start can always be reached.
   claim if target == 0 { result is :arrived and identical(@state(), @start) }
 
+  proof halt_ends_run(@start, @position, @state(), target)
+  proof reaches_earlier(@start, target, @position)
   if target < @position { @restore(target) }
   stop = @run(target - @position)
   proof halt_ends_run(@start, @position, @state(), target)
@@ -118,7 +124,7 @@ pub fn Engine.run(edit self, count: Size) -> ignorable Stop {
   claim if result is :arrived {
     @position == old @position + count
   } else {
-    @position < old @position + count and @machine.is_halted()
+    @position < old @position + count and has_halted(@machine)
   }
 
   @run_to_breakpoint(count, (_, _) => false)
@@ -133,7 +139,7 @@ pub fn Engine.run_to_breakpoint(
 ) -> Stop {
   claim if result is :arrived { @position == old @position + limit }
   claim old @position <= @position <= old @position + limit and result is not :start
-  claim if result is :halted { @position < old @position + limit and @machine.is_halted() }
+  claim if result is :halted { @position < old @position + limit and has_halted(@machine) }
 
   // It stops at the first hit.
   claim if result is :breakpoint {
@@ -192,6 +198,18 @@ pub fn Engine.run_back_to_breakpoint(
 //
 // It replays only the gap that has the call, however long ago that was.
 pub fn Engine.run_back_to_entry(edit self) -> ignorable Stop {
+  spec inside = depth_at(old @start, old @position)
+
+  // The function hasn't returned since, and the instruction before was outside it.
+  claim if is_deterministic<M>() { result is :arrived | :start }
+  claim if result is :start { @position == 0 }
+  claim if is_deterministic<M>() and result is :arrived {
+    1 <= @position <= old @position and depth_at(@start, @position - 1) < inside
+  }
+
+  claim stays_in(@start, @position, old @position, inside)
+
+  proof depth_counts(@start, @position, @state())
   depth = @machine.call_depth()
   end = @history.end_of_last_gap_below(depth, @position) else {
     @go_to(0)
@@ -221,7 +239,7 @@ fn Engine.run_stretch(
   claim old @position <= @position <= old @position + count
   claim if result is :arrived { @position == old @position + count }
   claim result is not :start
-  claim if result is :halted { @position < old @position + count and @machine.is_halted() }
+  claim if result is :halted { @position < old @position + count and has_halted(@machine) }
   claim if result is :breakpoint {
     @position > old @position and answers(@start, @position, is_hit, true)
   }
@@ -235,6 +253,7 @@ fn Engine.run_stretch(
   var machine = @machine, done = 0, lowest_depth = machine.call_depth(), stop = Stop.arrived
   while done < count {
     invariant @memory.past == old @memory.past
+    invariant stays_in(@start, @position + 1, @position + done + 1, lowest_depth)
     invariant every at in @position + 1..@position + done + 1 { answers(@start, at, is_hit, false) }
     invariant is_on_run(@start, @position + done, State { machine, bytes: @memory.bytes })
     invariant if done == 0 {
@@ -249,6 +268,7 @@ fn Engine.run_stretch(
     proof step_stays_on_run(@start, @position + done, machine, @memory)
     machine.step(edit @memory)
     done += 1
+    proof depth_counts(@start, @position + done, State { machine, bytes: @memory.bytes })
     lowest_depth = min(lowest_depth, machine.call_depth())
     proof answer_counts(@start, @position + done, is_hit, machine, @memory)
     if is_hit(machine, @memory) {
