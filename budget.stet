@@ -36,7 +36,9 @@ internal fn Sizes.room_in(self, budget: Size) -> Room fails BudgetTooSmall {
   claim fails == (budget < @cost(Room { pages: 2 * page_count(@memory), checkpoints: 2 }))
   claim if succeeds { @cost(result) <= budget }
   claim if succeeds {
-    result.pages * page_size >= 2 * @memory and result.checkpoints >= 2
+    result.pages * page_size >= 2 * @memory
+      and result.pages >= 2 * page_count(@memory)
+      and result.checkpoints >= 2
   }
 
   // The start may come to need a copy of every page, and so may the newest checkpoint. Without that

@@ -42,9 +42,12 @@ internal type History<M: Machine> {
 
 internal spec fn History.newest(self) -> Int { @checkpoints[@checkpoints.size - 1].position }
 
-// The memory can go back to each checkpoint's mark, and is in the newest one's period.
+// The memory can go back to each checkpoint's mark, and is in the newest one's period. It has room
+// for two copies of each page.
 internal spec fn History.fits(self, memory: Memory) -> Bool {
-  are_marks(@marks, memory.past.size) and @marks[@marks.size - 1] == memory.past.size - 1
+  are_marks(@marks, memory.past.size)
+    and @marks[@marks.size - 1] == memory.past.size - 1
+    and memory.capacity >= 2 * page_count(memory.bytes.size)
 }
 
 // What restoring a checkpoint would give.
@@ -229,7 +232,7 @@ fn History.thin(edit self, now: Size, edit memory: Memory) {
     if (old self).knows_depths(start, now) { @knows_depths(start, now) }
   }
 
-  claim @checkpoints.size < @capacity
+  claim @checkpoints.size < @capacity and memory.log_size <= page_limit(memory)
 
   // The budget is full by now, so it has no room for scratch space.
   claim never allocates

@@ -11,7 +11,7 @@ pub trait Machine: Plain {
   // `inline fn`, which can double a simple machine's speed.
   step(edit self, edit memory: Memory) uses nothing
     // It can't change history. This takes no proof from you, since no call that it can make does.
-    claim memory.past == old memory.past
+    claim memory.past == old memory.past and memory.capacity == old memory.capacity
 
   // Whether the machine has stopped for good, as after a halt instruction or a fault.
   is_halted(self) -> Bool uses nothing

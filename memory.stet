@@ -38,6 +38,10 @@ pub unique type Memory {
     }
   }
 
+  // A period saves each page at most once, and has room to save them all.
+  claim @log_size - (@past.size - 1) == @stamps.count(stamp => stamp == @period)
+  claim @past.size - 1 + @stamps.size <= @capacity
+
   // The log holds all that it takes to get back to each mark.
   claim every mark in 0..@past.size { @past[mark].size == @bytes.size }
   claim every mark in 0..@past.size {
@@ -49,7 +53,8 @@ pub unique type Memory {
 internal fn page_count(memory_size: Size) -> Size { memory_size.ceil_div(page_size) }
 
 internal fn Memory.new(take bytes: List<u8>, capacity: Size) -> Memory {
-  claim result.bytes == bytes and result.past == [bytes]
+  proved require capacity >= page_count(bytes.size)
+  claim result.bytes == bytes and result.past == [bytes] and result.capacity == capacity
 
   var entries = List<Entry>(), pool = List<u8>()
   entries.reserve_exact(capacity)
@@ -64,6 +69,9 @@ pub inline fn Memory.write(edit self, address: Int, byte: u8) {
   require 0 <= address < @bytes.size
   claim @bytes == (old @bytes)[..address] + [byte] + (old @bytes)[address + 1..]
 
+  // History is never too full for a write.
+  claim never panics
+
   @save_once(address / page_size)
   @bytes[address] = byte
 }
@@ -72,6 +80,7 @@ pub inline fn Memory.write(edit self, address: Int, byte: u8) {
 pub inline fn Memory.write_bytes(edit self, address: Int, bytes: [u8]) {
   require 0 <= address <= @bytes.size - bytes.size
   claim @bytes == (old @bytes)[..address] + bytes + (old @bytes)[address + bytes.size..]
+  claim never panics
 
   if bytes.is_empty() { return }
   end = address + bytes.size
@@ -89,7 +98,7 @@ inline fn Memory.save_once(edit self, page: Size) {
 }
 
 fn Memory.save(edit self, page: Size) {
-  proved require page < @stamps.size
+  proved require page < @stamps.size and @stamps[page] != @period
   claim @stamps == (old @stamps).with_item_at(page, @period)
 
   if @log_size == @entries.size {
@@ -113,6 +122,7 @@ fn locate(entry: Entry, memory_size: Size) -> (Int, Int, Int) {
 
 // Starts a period, and returns the mark that `undo_to` takes to come back here.
 internal fn Memory.begin_period(edit self) -> Size {
+  proved require @log_size + page_count(@bytes.size) <= @capacity
   claim result == @past.size - 1 and @past[result] == @bytes
   claim @past.size >= old @past.size
   claim every mark in 0..old @past.size { @past[mark] == (old @past)[mark] }
@@ -167,6 +177,11 @@ internal fn Memory.keep_marks(edit self, edit kept: [Size]) {
     invariant kept[0] == 0 and are_marks(kept[..at], size + 1)
     invariant every stamp in @stamps { stamp <= @period }
     invariant if at > 0 {
+      kept[at - 1] <= (old kept)[at - 1]
+        and size - kept[at - 1] == @stamps.count(stamp => stamp == @period)
+    }
+
+    invariant if at > 0 {
       every page in 0..@stamps.size {
         (@stamps[page] == @period) == (oldest_copy(@entries, kept[at - 1], size, page) < size)
       }
@@ -183,6 +198,7 @@ internal fn Memory.keep_marks(edit self, edit kept: [Size]) {
       invariant kept[at] <= size <= index
         and @entries.size == old @entries.size
         and @stamps.size == old @stamps.size
+      invariant size - kept[at] == @stamps.count(stamp => stamp == @period)
       invariant has_own_slots(@entries, @stamps.size)
       invariant every i in index..@log_size { @entries[i] == (old @entries)[i] }
       invariant every stamp in @stamps { stamp <= @period }

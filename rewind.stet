@@ -252,7 +252,7 @@ fn Engine.run_stretch(
 
   var machine = @machine, done = 0, lowest_depth = machine.call_depth(), stop = Stop.arrived
   while done < count {
-    invariant @memory.past == old @memory.past
+    invariant @memory.past == old @memory.past and @memory.capacity == old @memory.capacity
     invariant stays_in(@start, @position + 1, @position + done + 1, lowest_depth)
     invariant every at in @position + 1..@position + done + 1 { answers(@start, at, is_hit, false) }
     invariant is_on_run(@start, @position + done, State { machine, bytes: @memory.bytes })
@@ -344,7 +344,7 @@ fn Engine.find_last_in_gap(
   proof answer_counts(@start, @position, is_hit, @machine, @memory)
   var hit: Size? = if is_hit(@machine, @memory) { @position } else { none }
   for position in @position + 1..end {
-    invariant @memory.past == past
+    invariant @memory.past == past and @memory.capacity == old @memory.capacity
     invariant is_on_run(@start, position - 1, State { machine: @machine, bytes: @memory.bytes })
     invariant is_last_hit(@start, hit, @position, position, is_hit)
 
