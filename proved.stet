@@ -2,7 +2,7 @@
 // methods are proved here for any machine, and not only for the ones in this folder.
 
 import ./plain { State, depth_at, depth_counts, is_deterministic, state_at, stays_in }
-import ./rewind { Engine, Machine }
+import ./rewind { Engine, Machine, Memory }
 
 // Going back and then forward again gives exactly the same registers and memory.
 pub fn go_and_come_back<M: Machine>(edit engine: Engine<M>, target: Size) {
@@ -70,3 +70,20 @@ pub fn return_to_entry<M: Machine>(edit engine: Engine<M>) -> Bool {
 
   engine.run_back_to_entry() is :arrived
 }
+
+// A machine that reads and writes memory, and halts. It shows that the laws' condition can be met.
+data Adder { at: Size = 0, sum: u8 = 0 }
+
+Adder is Machine {
+  fn step(edit self, edit memory: Memory) {
+    @sum = @sum +% memory.bytes[@at]
+    memory.write(@at, @sum)
+    @at += 1
+  }
+
+  fn is_halted(self) -> Bool { @at >= 1000 }
+  fn call_depth(self) -> Int { 0 }
+  fn size_in_bytes(self) -> Size { 16 }
+}
+
+pub proof fn a_machine_can_be_deterministic() { claim is_deterministic<Adder>() }

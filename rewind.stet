@@ -85,11 +85,16 @@ pub fn Engine.new(
 }
 
 // Runs one instruction, or returns false if the machine has halted.
-pub fn Engine.step(edit self) -> ignorable Bool { @run(1) is :arrived }
+pub fn Engine.step(edit self) -> ignorable Bool {
+  claim @position == old @position + Int(result) and (result or has_halted(@machine))
+
+  @run(1) is :arrived
+}
 
 // Undoes one instruction, or returns false at the start.
 pub fn Engine.step_back(edit self) -> ignorable Bool {
   claim result == (old @position > 0)
+  claim if is_deterministic<M>() { @position == old @position - Int(result) }
 
   if @position == 0 { return false }
   @go_to(@position - 1)
