@@ -1,9 +1,11 @@
 // The checkpoints from the start up to the present, and how they're thinned. Their pages are in the
 // Memory's undo log.
 
+part proofs/checkpoints
+
 import ./machine { Machine }
 import ./memory { Memory, are_marks, page_count }
-import ./plain { State, depth_counts, is_on_run, stays_in }
+import ./plain { State, is_on_run, stays_in }
 
 // A density is in these fractions of 1, since a tight budget needs gaps far wider than their age.
 const density_unit = 4096
@@ -39,56 +41,6 @@ internal type History<M: Machine> {
   claim every later in 0..@checkpoints.size {
     every at in 0..later { @checkpoints[at].position < @checkpoints[later].position }
   }
-
-internal spec fn History.newest(self) -> Int { @checkpoints[@checkpoints.size - 1].position }
-
-// The memory can go back to each checkpoint's mark, and is in the newest one's period. It has room
-// for two copies of each page.
-internal spec fn History.fits(self, memory: Memory) -> Bool {
-  are_marks(@marks, memory.past.size)
-    and @marks[@marks.size - 1] == memory.past.size - 1
-    and memory.capacity >= 2 * page_count(memory.bytes.size)
-}
-
-// What restoring a checkpoint would give.
-internal spec fn History.state(self, at: Int, memory: Memory) -> State<M> {
-  require 0 <= at < @checkpoints.size
-
-  State { machine: @checkpoints[at].machine, bytes: memory.past.get(@marks[at]) else [] }
-}
-
-// Each checkpoint has the state that the run from `start` has at its position.
-internal spec fn History.records(self, start: State<M>, memory: Memory) -> Bool {
-  every at in 0..@checkpoints.size {
-    is_on_run(start, @checkpoints[at].position, @state(at, memory))
-  }
-}
-
-// No gap of the run before `end` has a call depth below the one that's noted for it.
-internal spec fn History.knows_depths(self, start: State<M>, end: Int) -> Bool {
-  every at in 0..@checkpoints.size {
-    covers(
-      @checkpoints[at],
-      start,
-      if at + 1 < @checkpoints.size { @checkpoints[at + 1].position } else { end },
-    )
-  }
-}
-
-spec fn covers<M: Machine>(checkpoint: Checkpoint<M>, start: State<M>, end: Int) -> Bool {
-  stays_in(start, checkpoint.position, end, checkpoint.lowest_depth)
-}
-
-// This checkpoint is one that the history `was` had, with the same registers and mark.
-spec fn History.is_kept_from(self, at: Int, was: History<M>) -> Bool {
-  require 0 <= at < @checkpoints.size and at < @marks.size
-
-  any from in 0..was.checkpoints.size {
-    @checkpoints[at].position == was.checkpoints[from].position
-      and identical(@checkpoints[at].machine, was.checkpoints[from].machine)
-      and @marks[at] == was.marks[from]
-  }
-}
 
 internal fn History.new(machine: M, capacity: Size) -> History<M> {
   require capacity >= 2
@@ -181,6 +133,7 @@ internal fn History.end_of_last_gap_below(self, depth: Int, now: Size) -> Size? 
     if @knows_depths(start, now) { stays_in(start, result else 0, now, depth) }
   }
 
+  // The gaps join up, so a bound on each of the last few is a bound on them together.
   prove every start: State<M> {
     every from in 0..@checkpoints.size {
       if @knows_depths(start, now)
@@ -188,8 +141,6 @@ internal fn History.end_of_last_gap_below(self, depth: Int, now: Size) -> Size? 
         stays_in(start, @checkpoints[from].position, now, depth)
       }
     }
-  } by {
-    gaps_join(self, start, from, now, depth)
   }
 
   at = try @checkpoints.find_last_where(checkpoint => checkpoint.lowest_depth < depth)
@@ -285,7 +236,7 @@ fn History.drop_crowded(edit self, now: Size, density: Int) {
     }
 
     invariant every i in 0..kept { @is_kept_from(i, old self) }
-    invariant 1 <= kept <= at and if kept == at { @marks == old @marks } else { true }
+    invariant 1 <= kept <= at and (kept < at or @marks == old @marks)
     invariant every i in at..@checkpoints.size {
       identical(@checkpoints[i], (old @checkpoints)[i]) and @marks[i] == (old @marks)[i]
     }
@@ -293,10 +244,6 @@ fn History.drop_crowded(edit self, now: Size, density: Int) {
     invariant every later in 0..kept {
       @checkpoints[later].position <= (old @checkpoints)[at - 1].position
         and every i in 0..later { @checkpoints[i].position < @checkpoints[later].position }
-    }
-
-    invariant every limit: Int {
-      if are_marks(old @marks, limit) { are_marks(@marks[..kept], (old @marks)[at - 1] + 1) }
     }
 
     gap = gap_end(@checkpoints, at, now) - @checkpoints[kept - 1].position
@@ -319,22 +266,4 @@ fn History.drop_crowded(edit self, now: Size, density: Int) {
 // about the same share of the distance, however far that is. At density 0, any gap will do.
 fn is_narrow(gap: Int, age: Size, density: Int) -> Bool {
   i128(gap) * density <= i128(age) * density_unit
-}
-
-proof fn gaps_join<M: Machine>(
-  history: History<M>,
-  start: State<M>,
-  from: Int,
-  end: Int,
-  depth: Int,
-) {
-  require 0 <= from < history.checkpoints.size
-  decreases history.checkpoints.size - from
-  claim if history.knows_depths(start, end) and every at in from..history.checkpoints.size {
-    history.checkpoints[at].lowest_depth >= depth
-  } {
-    stays_in(start, history.checkpoints[from].position, end, depth)
-  }
-
-  if from + 1 < history.checkpoints.size { gaps_join(history, start, from + 1, end, depth) }
 }

@@ -10,7 +10,7 @@ pub trait Machine: Plain {
   // Runs one instruction. The engine never calls this on a machine that has halted. Write it as an
   // `inline fn`, which can double a simple machine's speed.
   step(edit self, edit memory: Memory) uses nothing
-    // It can't change history. This takes no proof from you, since no call that it can make does.
+    // A step leaves history alone. Any machine does, since it can only edit memory by writing.
     claim memory.past == old memory.past and memory.capacity == old memory.capacity
 
   // Whether the machine has stopped for good, as after a halt instruction or a fault.

@@ -140,7 +140,6 @@ internal fn Memory.undo_to(edit self, mark: Size) {
   claim never allocates
 
   for index in reverse mark..@log_size {
-    invariant @bytes.size == old @bytes.size
     invariant every address in 0..@bytes.size {
       @bytes[address] == byte_at(@entries, index, @log_size, @pool, old @bytes, address)
     }
@@ -171,20 +170,11 @@ internal fn Memory.keep_marks(edit self, edit kept: [Size]) {
     invariant size <= next
       and @entries.size == old @entries.size
       and @stamps.size == old @stamps.size
-    invariant has_own_slots(@entries, @stamps.size)
-    invariant every i in next..@log_size { @entries[i] == (old @entries)[i] }
     invariant every k in at..kept.size { kept[k] == (old kept)[k] }
     invariant kept[0] == 0 and are_marks(kept[..at], size + 1)
-    invariant every stamp in @stamps { stamp <= @period }
     invariant if at > 0 {
       kept[at - 1] <= (old kept)[at - 1]
         and size - kept[at - 1] == @stamps.count(stamp => stamp == @period)
-    }
-
-    invariant if at > 0 {
-      every page in 0..@stamps.size {
-        (@stamps[page] == @period) == (oldest_copy(@entries, kept[at - 1], size, page) < size)
-      }
     }
 
     invariant every k in 0..at {
@@ -199,7 +189,6 @@ internal fn Memory.keep_marks(edit self, edit kept: [Size]) {
         and @entries.size == old @entries.size
         and @stamps.size == old @stamps.size
       invariant size - kept[at] == @stamps.count(stamp => stamp == @period)
-      invariant has_own_slots(@entries, @stamps.size)
       invariant every i in index..@log_size { @entries[i] == (old @entries)[i] }
       invariant every stamp in @stamps { stamp <= @period }
       invariant every page in 0..@stamps.size {

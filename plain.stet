@@ -43,6 +43,7 @@ internal spec fn reaches<M: Machine>(start: State<M>, position: Int) -> Bool {
   not is_deterministic<M>() or state_at(start, position) is not none
 }
 
+// A claim that called `is_halted` itself would say nothing wherever that may panic.
 pub spec fn has_halted<M: Machine>(machine: M) -> Bool {
   opaque
   machine.is_halted() returns _ and machine.is_halted()
@@ -86,6 +87,7 @@ fn ask<M: Machine>(
   is_hit(machine, memory)
 }
 
+// Runs one instruction on a copy of this memory, with its log.
 internal fn stepped<M: Machine>(take machine: M, memory: Memory) -> State<M>? {
   if machine.is_halted() { return none }
   var scratch = memory.duplicate()
@@ -93,6 +95,7 @@ internal fn stepped<M: Machine>(take machine: M, memory: Memory) -> State<M>? {
   State { machine, bytes: scratch.bytes }
 }
 
+// The same, on a new memory with an empty log.
 fn stepped_plainly<M: Machine>(state: State<M>) -> State<M>? {
   stepped(state.machine, Memory.new(state.bytes, page_count(state.bytes.size)))
 }
@@ -133,7 +136,8 @@ internal proof fn answer_counts<M: Machine>(
   }
 }
 
-internal proof fn replay_stays_on_run<M: Machine>(
+// A replay needn't test for a halt, since the run got further before.
+internal proof fn replay_never_halts<M: Machine>(
   start: State<M>,
   position: Int,
   machine: M,

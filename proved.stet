@@ -1,7 +1,7 @@
 // The rules of SPEC.md that take several calls. Nothing calls these, so they and the engine's
 // methods are proved here for any machine, and not only for the ones in this folder.
 
-import ./plain { State, depth_at, depth_counts, is_deterministic, state_at, stays_in }
+import ./plain { State, depth_at, is_deterministic, state_at, stays_in }
 import ./rewind { Engine, Machine, Memory }
 
 // Going back and then forward again gives exactly the same registers and memory.
@@ -62,11 +62,6 @@ pub fn return_to_entry<M: Machine>(edit engine: Engine<M>) -> Bool {
 
   claim if is_deterministic<M>() { result or engine.position == 0 }
   claim stays_in(engine.start, engine.position, old engine.position, depth)
-
-  proof depth_counts(engine.start, engine.position, State {
-    machine: engine.machine,
-    bytes: engine.memory.bytes,
-  })
 
   engine.run_back_to_entry() is :arrived
 }

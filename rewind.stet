@@ -11,8 +11,8 @@ import ./history { History }
 import ./machine as machines
 import ./memory as memories
 import ./plain {
-  State, answer_counts, answers, depth_at, depth_counts, stays_in, halt_ends_run, has_halted,
-  is_deterministic, is_on_run, reaches, reaches_earlier, replay_stays_on_run, state_at,
+  State, answer_counts, answers, depth_at, depth_counts, halt_ends_run, has_halted,
+  is_deterministic, is_on_run, reaches, reaches_earlier, replay_never_halts, state_at, stays_in,
   step_stays_on_run,
 }
 
@@ -72,7 +72,6 @@ pub fn Engine.new(
   start: ProofOnly<State<M>> = proof_only(State { machine, bytes: image })
   sizes = budgets.Sizes { memory: image.size, machine: machine.size_in_bytes() }
   room = sizes.room_in(budget)
-  proof depth_counts(start, 0, start)
   Engine {
     machine,
     memory: Memory.new(image, room.pages),
@@ -353,7 +352,7 @@ fn Engine.find_last_in_gap(
     invariant is_on_run(@start, position - 1, State { machine: @machine, bytes: @memory.bytes })
     invariant is_last_hit(@start, hit, @position, position, is_hit)
 
-    proof replay_stays_on_run(@start, position - 1, @machine, @memory, end)
+    proof replay_never_halts(@start, position - 1, @machine, @memory, end)
     proof step_stays_on_run(@start, position - 1, @machine, @memory)
     @machine.step(edit @memory)
     proof answer_counts(@start, position, is_hit, @machine, @memory)

@@ -1,0 +1,52 @@
+// What it means for the checkpoints to be right.
+part of history
+
+internal spec fn History.newest(self) -> Int { @checkpoints[@checkpoints.size - 1].position }
+
+// The memory can go back to each checkpoint's mark, and is in the newest one's period. It has room
+// for two copies of each page.
+internal spec fn History.fits(self, memory: Memory) -> Bool {
+  are_marks(@marks, memory.past.size)
+    and @marks[@marks.size - 1] == memory.past.size - 1
+    and memory.capacity >= 2 * page_count(memory.bytes.size)
+}
+
+// What restoring a checkpoint would give.
+internal spec fn History.state(self, at: Int, memory: Memory) -> State<M> {
+  require 0 <= at < @checkpoints.size
+
+  State { machine: @checkpoints[at].machine, bytes: memory.past.get(@marks[at]) else [] }
+}
+
+// Each checkpoint has the state that the run from `start` has at its position.
+internal spec fn History.records(self, start: State<M>, memory: Memory) -> Bool {
+  every at in 0..@checkpoints.size {
+    is_on_run(start, @checkpoints[at].position, @state(at, memory))
+  }
+}
+
+// No gap of the run before `end` has a call depth below the one that's noted for it.
+internal spec fn History.knows_depths(self, start: State<M>, end: Int) -> Bool {
+  every at in 0..@checkpoints.size {
+    covers(
+      @checkpoints[at],
+      start,
+      if at + 1 < @checkpoints.size { @checkpoints[at + 1].position } else { end },
+    )
+  }
+}
+
+spec fn covers<M: Machine>(checkpoint: Checkpoint<M>, start: State<M>, end: Int) -> Bool {
+  stays_in(start, checkpoint.position, end, checkpoint.lowest_depth)
+}
+
+// This checkpoint is one that the history `was` had, with the same registers and mark.
+spec fn History.is_kept_from(self, at: Int, was: History<M>) -> Bool {
+  require 0 <= at < @checkpoints.size and at < @marks.size
+
+  any from in 0..was.checkpoints.size {
+    @checkpoints[at].position == was.checkpoints[from].position
+      and identical(@checkpoints[at].machine, was.checkpoints[from].machine)
+      and @marks[at] == was.marks[from]
+  }
+}
