@@ -53,6 +53,13 @@ pub unique type Engine<M: Machine> {
   claim is_on_run(@start, @position, @state())
   claim @history.records(@start, @memory) and @history.knows_depths(@start, @position + 1)
 
+  // History's room never changes, so what `new` claims of it always holds.
+  claim every method { @room() == (old self).room() and @sizes == old @sizes }
+
+spec fn Engine.room(self) -> budgets.Room {
+  budgets.Room { pages: @memory.capacity, checkpoints: @history.capacity }
+}
+
 spec fn Engine.state(self) -> State<M> { State { machine: @machine, bytes: @memory.bytes } }
 
 // Wraps a machine whose memory starts as `image`, and stays that size.
@@ -68,6 +75,15 @@ pub fn Engine.new(
   claim if succeeds {
     result.position == 0 and identical(result.start, State { machine, bytes: image })
   }
+
+  // The room that's set aside fits the budget, with the machine and its memory at their full sizes.
+  claim if succeeds {
+    result.sizes.machine == machine.size_in_bytes()
+      and result.sizes.memory == image.size
+      and result.sizes.cost(result.room()) <= budget
+  }
+
+  claim if fails refusal { refusal.budget == budget and budget < refusal.needed }
 
   start: ProofOnly<State<M>> = proof_only(State { machine, bytes: image })
   sizes = budgets.Sizes { memory: image.size, machine: machine.size_in_bytes() }
