@@ -10,8 +10,6 @@ pub trait Machine: Plain {
   // Runs one instruction. The engine never calls this on a machine that has halted. Write it as an
   // `inline fn`, which can double a simple machine's speed.
   step(edit self, edit memory: Memory) uses nothing
-    // A step leaves history alone. Any machine does, since it can only edit memory by writing.
-    claim memory.past == old memory.past and memory.capacity == old memory.capacity
 
   // Whether the machine has stopped for good, as after a halt instruction or a fault.
   is_halted(self) -> Bool uses nothing

@@ -13,7 +13,7 @@ pub spec fn state_at<M: Machine>(start: State<M>, position: Int) -> State<M>? {
   next(try state_at(start, position - 1))
 }
 
-spec fn next<M: Machine>(state: State<M>) -> State<M>? {
+internal spec fn next<M: Machine>(state: State<M>) -> State<M>? {
   opaque
   if stepped_plainly(state) returns some(after) { return after }
   none
@@ -28,6 +28,17 @@ pub spec fn is_deterministic<M: Machine>() -> Bool {
       if stepped(machine, memory) returns some(after) {
         identical(next(State { machine, bytes: memory.bytes }), after)
       }
+    }
+  }
+}
+
+// A step leaves history alone. Any machine does, since it can only edit its memory by writing to
+// it. As a claim on the trait, this would have each importer prove the whole engine again.
+pub spec fn only_writes<M: Machine>() -> Bool {
+  opaque
+  every machine: M {
+    every memory: Memory {
+      if keeps_history(machine, memory) returns some(is_kept) { is_kept }
     }
   }
 }
@@ -95,6 +106,14 @@ internal fn stepped<M: Machine>(take machine: M, memory: Memory) -> State<M>? {
   State { machine, bytes: scratch.bytes }
 }
 
+internal fn keeps_history<M: Machine>(take machine: M, memory: Memory) -> ProofOnly<Bool>? {
+  var scratch = memory.duplicate()
+  machine.step(edit scratch)
+  is_kept: ProofOnly<Bool> =
+    proof_only(scratch.past == memory.past and scratch.capacity == memory.capacity)
+  is_kept
+}
+
 // The same, on a new memory with an empty log.
 fn stepped_plainly<M: Machine>(state: State<M>) -> State<M>? {
   stepped(state.machine, Memory.new(state.bytes, page_count(state.bytes.size)))
@@ -159,4 +178,9 @@ internal proof fn depth_counts<M: Machine>(start: State<M>, position: Int, state
 
 internal proof fn reaches_earlier<M: Machine>(start: State<M>, earlier: Int, later: Int) {
   claim if earlier <= later and reaches(start, later) { reaches(start, earlier) }
+}
+
+internal proof fn step_keeps_history<M: Machine>(machine: M, memory: Memory) {
+  require only_writes<M>()
+  claim if keeps_history(machine, memory) returns some(is_kept) { is_kept }
 }

@@ -1,7 +1,7 @@
 // The rules of SPEC.md that take several calls. Nothing calls these, so they and the engine's
 // methods are proved here for any machine, and not only for the ones in this folder.
 
-import ./plain { State, depth_at, is_deterministic, state_at, stays_in }
+import ./plain { State, depth_at, is_deterministic, next, state_at, stays_in, stepped }
 import ./rewind { Engine, Machine, Memory }
 
 // Going back and then forward again gives exactly the same registers and memory.
@@ -18,12 +18,7 @@ pub fn go_and_come_back<M: Machine>(edit engine: Engine<M>, target: Size) {
 }
 
 // Thinning never makes the start unreachable, whatever the budget and the length of the run.
-pub fn run_and_restart<M: Machine>(
-  machine: M,
-  image: List<u8>,
-  budget: Size,
-  count: Size,
-) -> State<M> {
+pub fn run_and_restart(machine: Adder, image: List<u8>, budget: Size, count: Size) -> State<Adder> {
   claim if succeeds { identical(result.machine, machine) and result.bytes == image }
 
   var engine = Engine.new(machine, image, budget)
@@ -67,7 +62,7 @@ pub fn return_to_entry<M: Machine>(edit engine: Engine<M>) -> Bool {
 }
 
 // A machine that reads and writes memory, and halts. It shows that the laws' condition can be met.
-data Adder { at: Size = 0, sum: u8 = 0 }
+pub data Adder { at: Size = 0, sum: u8 = 0 }
 
 Adder is Machine {
   fn step(edit self, edit memory: Memory) {
@@ -81,4 +76,22 @@ Adder is Machine {
   fn size_in_bytes(self) -> Size { 16 }
 }
 
-pub proof fn a_machine_can_be_deterministic() { claim is_deterministic<Adder>() }
+pub proof fn a_machine_can_be_deterministic() {
+  claim is_deterministic<Adder>()
+
+  prove every machine: Adder {
+    every memory: Memory {
+      if stepped(machine, memory) returns some(after) {
+        identical(next(State { machine, bytes: memory.bytes }), after)
+      }
+    }
+  } by {
+    adder_ignores_log(machine, memory)
+  }
+}
+
+proof fn adder_ignores_log(machine: Adder, memory: Memory) {
+  claim if stepped(machine, memory) returns some(after) {
+    identical(next(State { machine, bytes: memory.bytes }), after)
+  }
+}

@@ -12,8 +12,8 @@ import ./machine as machines
 import ./memory as memories
 import ./plain {
   State, answer_counts, answers, depth_at, depth_counts, halt_ends_run, has_halted,
-  is_deterministic, is_on_run, reaches, reaches_earlier, replay_never_halts, state_at, stays_in,
-  step_stays_on_run,
+  is_deterministic, is_on_run, reaches, reaches_earlier, replay_never_halts, state_at, only_writes,
+  step_keeps_history, stays_in, step_stays_on_run,
 }
 
 pub trait Machine = machines.Machine
@@ -41,7 +41,7 @@ pub unique type Engine<M: Machine> {
   // For proofs, what the engine was given.
   internal readonly start: ProofOnly<State<M>>,
 }
-  claim @history.fits(@memory) and @history.newest() <= @position
+  claim only_writes<M>() and @history.fits(@memory) and @history.newest() <= @position
 
   // However much has been thinned, position 0 has the registers and memory that the engine was
   // given.
@@ -286,6 +286,7 @@ fn Engine.run_stretch(
     }
 
     proof step_stays_on_run(@start, @position + done, machine, @memory)
+    proof step_keeps_history(machine, @memory)
     machine.step(edit @memory)
     done += 1
     proof depth_counts(@start, @position + done, State { machine, bytes: @memory.bytes })
@@ -370,6 +371,7 @@ fn Engine.find_last_in_gap(
 
     proof replay_never_halts(@start, position - 1, @machine, @memory, end)
     proof step_stays_on_run(@start, position - 1, @machine, @memory)
+    proof step_keeps_history(@machine, @memory)
     @machine.step(edit @memory)
     proof answer_counts(@start, position, is_hit, @machine, @memory)
     if is_hit(@machine, @memory) { hit = position }
