@@ -81,19 +81,25 @@ These are from bench/, with 1 MiB of memory, a 64 MiB budget and 200 million ins
 To repeat that, run `stet build bench/main.stet -o tmp/bench && tmp/bench 1024 65536 200000000`.
 
 ## What's proved, and what's tested
-The proofs are checked for the machines in this folder, and cover calls that return.
+The claims compare the engine with a plain run, which steps forward from the start and has no checkpoints (plain.stet). proved.stet states the main rules.
 
-**Proved**
-- The room that's set aside for pages and checkpoints adds up to no more than the budget, at the size that's charged for each. There are never more checkpoints than that room holds.
-- Thinning never drops the start's checkpoint or changes its registers.
-- When `go_to` or `run` returns `:arrived`, the position is the one that you asked for.
-- A write changes just the bytes that it names.
+**Proved,** for any budget and interval, and after any moves:
+- The registers and memory are the plain run's at that position. So going back and then forward again gives exactly the same ones.
+- `go_to` and `step_back` end where you asked. `go_to` only falls short if the plain run halts first.
+- `go_to(0)` gives the registers and memory that the engine was made with, however much has been thinned.
+- Running backward stops at the most recent breakpoint hit, and goes to the start only if there's none. Running forward stops at the first.
+- `run_back_to_entry` goes to just after the last position whose call depth was lower, and goes to the start if there's none.
+- The room that's set aside for pages and checkpoints adds up to no more than the budget, at the size that's charged for each. Neither ever outgrows its room.
+- A write inside memory changes just the bytes that it names, and never panics.
 
-**Checked by the compiler:** a machine or a breakpoint can't use the clock, files or any other port, and a machine can't change its memory except by those two writes.
+**Where the proofs stop**
+- They cover calls that return. That a move never panics or hangs is only tested.
+- They take it that a machine changes its memory only by the two writes, and that its step and your breakpoints depend only on the registers and `memory.bytes`. The compiler is what holds you to that: the rest of a Memory is private, and neither can use the clock, files or any other port. So don't get round it by measuring a Memory with `bytes.memory_size`.
+- The moves are proved for any such machine. `Engine.new` is proved for the machines in this folder.
 
-**Checked at run time:** the saved pages never outgrow their room. It's only tested that this check never fails.
+**Only tested**
+- The sizes that are charged are the real ones, and `history_size()` adds them up. test/heap.stet measures the heap of a built program, and checks that it's within 16 KiB of the budget or under it, and never grows. Nothing checks your `size_in_bytes`.
+- A move replays only from the checkpoint before its target, and `run_back_to_entry` only the gap that has the call. The tests count the instructions that really run.
+- The table of how much a move back replays, for a machine that rewrites all its memory, on a straight run and a walk back from its end. The column for a million intervals is tested with one size of machine.
 
-**Only tested,** mostly through generated moves that are compared with a whole copy of every state, down to the smallest budget:
-- Going back and forward gives the same registers and memory, at the start and everywhere else.
-- Running backward stops at the most recent hit, or at the right function's entry.
-- Recent checkpoints stay dense, and the sizes that are charged are the real ones.
+The tests also compare generated moves with a whole copy of every state, down to the smallest budget.
