@@ -1,7 +1,7 @@
 // The rules of SPEC.md that take several calls. Nothing calls these, so they and the engine's
 // methods are proved here for any machine, and not only for the ones in this folder.
 
-import ./plain { State, depth_at, is_deterministic, next, state_at, stays_in, stepped }
+import ./plain { State, depth_at, has_halted, is_deterministic, next, state_at, stays_in, stepped }
 import ./rewind { Engine, Machine, Memory }
 
 // Going back and then forward again gives exactly the same registers and memory.
@@ -44,6 +44,28 @@ pub fn run_back<M: Machine>(
   }
 
   engine.run_back_to_breakpoint((machine, memory) => is_hit(machine, memory.bytes)) is :breakpoint
+}
+
+// Running forward stops at the first hit. A claim is only proved for the closures that it's given,
+// so without this law, `run_to_breakpoint`'s would cover just the one in `run`, which never hits.
+pub fn run_forward<M: Machine>(
+  edit engine: Engine<M>,
+  limit: Size,
+  is_hit: pure fn(M, [u8]) -> Bool uses nothing,
+) -> Bool {
+  claim if is_deterministic<M>() and result {
+    engine.position > old engine.position and is_hit(engine.machine, engine.memory.bytes)
+  }
+
+  claim engine.position <= old engine.position + limit
+  claim result or engine.position == old engine.position + limit or has_halted(engine.machine)
+  claim if is_deterministic<M>() {
+    every at in old engine.position + 1..engine.position + Int(not result) {
+      state_at(engine.start, at) is some(state) and not is_hit(state.machine, state.bytes)
+    }
+  }
+
+  engine.run_to_breakpoint(limit, (machine, memory) => is_hit(machine, memory.bytes)) is :breakpoint
 }
 
 // Returning to the entry goes to just after the last position that was outside the function.
