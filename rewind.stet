@@ -305,7 +305,8 @@ fn Engine.run_stretch(
 }
 
 fn Engine.restore(edit self, target: Size) {
-  claim @position <= target and @position == @history.newest()
+  claim @position <= target
+  claim @position == @history.newest()
 
   @position = @history.restore(target, edit @machine, edit @memory)
 }
@@ -358,7 +359,10 @@ fn Engine.find_last_in_gap(
 ) -> Size? {
   require end > 0
   proved require reaches(@start, end)
-  claim @position < end and is_last_hit(@start, result, @position, end, is_hit)
+  claim is_last_hit(@start, result, @position, end, is_hit)
+
+  // An importer's build only uses short claims, and needs this one to see that the search ends.
+  claim @position < end
 
   @restore(end - 1)
   spec past = @memory.past
