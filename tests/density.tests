@@ -17,9 +17,14 @@ table Row  | times: Size | length: Size | jump: Int | walk: Int {
 }
 
 // README.md's size for a machine and its memory.
-fn base_size(machine: Sweeper) -> Int {
-  memory = machine.pages * 256
+fn base_size(machine: Sweeper, memory: Size) -> Int {
   if machine.size <= 64 { max(memory, 2048) } else { 2 * (memory + max(machine.size, 1024)) }
+}
+
+fn engine_for(row: Row, memory_size: Size, machine_size: Size) -> Engine<Sweeper> {
+  machine = Sweeper { pages: memory_size.ceil_div(256), size: u32(machine_size) }
+  budget = row.times * base_size(machine, memory_size)
+  Engine.new(machine, List.filled(memory_size, u8(0)), budget, 1)
 }
 
 // The worst target in a gap is its last position.
@@ -29,8 +34,8 @@ fn is_dense(checkpoints: [Size], furthest: Int, jump: Int) -> Bool {
   }
 }
 
-fn check_row(row: Row, machine: Sweeper) {
-  var engine = Engine.new(machine, zeros(machine.pages), row.times * base_size(machine), 1)
+fn check_row(row: Row, memory_size: Size, machine_size: Size) {
+  var engine = engine_for(row, memory_size, machine_size)
   for _ in 0..row.length {
     engine.step()
     expect is_dense(engine.checkpoints(), engine.position, row.jump)
@@ -43,16 +48,38 @@ fn check_row(row: Row, machine: Sweeper) {
   }
 }
 
+// Gets to the end of the run by going `back + gain` forward and then `back` back, over and over.
+fn check_zigzag(row: Row, memory_size: Size, machine_size: Size, back: Size, gain: Size) {
+  var engine = engine_for(row, memory_size, machine_size), furthest = 0
+  while engine.position + back + gain <= row.length {
+    for _ in 0..back + gain {
+      engine.step()
+      furthest = max(furthest, engine.position)
+      expect is_dense(engine.checkpoints(), furthest, row.jump)
+    }
+
+    engine.go_to(furthest - back)
+  }
+}
+
 // A machine of 1,056 bytes leaves the least room for pages.
 test "after 20,000 intervals, a move back replays no more than README.md says" {
   set_time_limit(120s)
   (pages, size) = each((0, 64), (8, 64), (0, 9000), (8, 100), (32, 1056))
-  check_row(each(Row.short_16, Row.short_32, Row.short_64), Sweeper { pages, size: u32(size) })
+  check_row(each(Row.short_16, Row.short_32, Row.short_64), pages * 256, size)
 }
 
 test "after a million intervals, a move back replays no more than README.md says" {
   set_time_limit(300s)
-  check_row(each(Row.long_16, Row.long_32, Row.long_64), Sweeper { pages: 8, size: 64 })
+  check_row(each(Row.long_16, Row.long_32, Row.long_64), 2048, 64)
+}
+
+test "README.md's table holds for a memory whose last page is short" {
+  check_row(each(Row.short_16, Row.short_32, Row.short_64), 2049, 64)
+}
+
+test "README.md's limit holds after going two steps forward and one back all the way" {
+  check_zigzag(Row.short_16, 2048, 64, back: 1, gain: 1)
 }
 
 test "at the smallest budget, a move back is quick as far as the newest checkpoint" {
