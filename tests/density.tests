@@ -82,6 +82,29 @@ test "README.md's limit holds after going two steps forward and one back all the
   check_zigzag(Row.short_16, 2048, 64, back: 1, gain: 1)
 }
 
+type ShortRow = Row where it.length == 20_000
+type Pages = Int where 0 <= it <= 16
+type MachineSize = Int where 0 <= it <= 2000
+
+// The memory is `pages` whole pages and `rest` more bytes.
+type Setup { row: ShortRow, pages: Pages, rest: u8, machine_size: MachineSize }
+
+// A zigzag goes back by up to four times what it gains, which bounds the length of the test.
+type Gain = Int where 1 <= it <= 2000
+type Times = Int where 0 <= it <= 4
+
+// Of the machines that README.md adds nothing for, one of 64 bytes leaves the least room.
+test "README.md's table holds for any sizes" (setup: Setup) {
+  set_time_limit(300s)
+  check_row(setup.row, setup.pages * 256 + setup.rest, each(64, setup.machine_size))
+}
+
+test "README.md's limit holds for any zigzag" (setup: Setup, gain: Gain, times: Times) {
+  set_time_limit(300s)
+  memory_size = setup.pages * 256 + setup.rest
+  check_zigzag(setup.row, memory_size, each(64, setup.machine_size), gain * times, gain)
+}
+
 test "at the smallest budget, a move back is quick as far as the newest checkpoint" {
   var engine = Engine.new(Sweeper { pages: 4 }, zeros(4), 2304, 100)
   engine.run(10_099)
