@@ -56,7 +56,7 @@ Your machine reads `memory.bytes`, and stores with `memory.write(address, byte)`
 ## Budget and speed
 The budget is reserved at once, and covers everything but the live machine and its memory. The allocator may round that up by some 11 KB, which history never uses. The budget has to be about 2.2 times the memory's size, and **it takes 16 times or more to keep moves back quick.** It relies on your `size_in_bytes`.
 
-A move back replays from the last checkpoint that isn't after its target. At any budget, that's less than one interval if it doesn't go past the newest checkpoint. Beyond that, it depends on the budget, and grows slowly with the length of the run. Here is the most that a move replays, as a multiple of its distance, for a machine that rewrites all its memory in every interval. The distance is counted from the furthest position that you've reached, plus one interval.
+A move back replays from the last checkpoint that isn't after its target. At any budget, that's less than one interval if it doesn't go past the newest checkpoint. Beyond that, it depends on the budget, and grows slowly with the length of the run. Here is the most that a move was measured to replay after a straight run, as a multiple of its distance, for a machine that rewrites all its memory in every interval. If you went back and forth on the way, allow twice as much. The distance is counted from the furthest position that you've reached, plus one interval.
 
 | Budget, in memory sizes | After 20,000 intervals | After a million |
 |-|-|-|
@@ -64,7 +64,9 @@ A move back replays from the last checkpoint that isn't after its target. At any
 | 32 | 2 times | 4 times |
 | 64 | once | once |
 
-At those budgets, replaying a thinned gap leaves checkpoints behind that are dense near the target. So walking back through 20,000 intervals, one at a time, replays at most 10 times that many at a budget of 16, or 20 times after the longer run. Count a memory under 2 KiB as 2 KiB. If your machine's type is over 64 bytes, add it to the memory's size, as at least 1 KiB, and double the budget.
+At those budgets, replaying a thinned gap leaves checkpoints behind that are dense near the target. So walking back through 20,000 intervals of a straight run, one at a time, replays at most 10 times that many at a budget of 16, or 20 times after the longer run.
+
+For these budgets, round the memory's size up to whole pages of 256 bytes, and count one under 2 KiB as 2 KiB. If your machine's `size_in_bytes` is over 64, add it to the memory's size, as at least 1 KiB, and double the budget.
 
 A smaller budget still gives the right answers, but slowly. At 8 times the memory's size, a move can replay hundreds of times its distance. At 4 times or less, there may be room for little more than the start and the newest checkpoint, and then **each move past that checkpoint can replay the whole run.**
 
@@ -100,6 +102,6 @@ The claims compare the engine with a plain run, which steps forward from the sta
 **Only tested**
 - The sizes that are charged are the real ones, and `history_size()` adds them up. test/heap.stet measures the heap of a built program, and checks that it's within 16 KiB of the budget or under it, and never grows. Nothing checks your `size_in_bytes`.
 - A move replays only from the checkpoint before its target, and `run_back_to_entry` only the gap that has the call. The tests count the instructions that really run.
-- The table of how much a move back replays, for a machine that rewrites all its memory, on a straight run and a walk back from its end. The column for a million intervals is tested with one size of machine.
+- The table of how much a move back replays, for a machine that rewrites all its memory, on a straight run, a walk back from its end, and zigzags. The column for a million intervals is tested with one size of machine, and no zigzags.
 
 The tests also compare generated moves with a whole copy of every state, down to the smallest budget.

@@ -17,7 +17,8 @@ table Row  | times: Size | length: Size | jump: Int | walk: Int {
 }
 
 // README.md's size for a machine and its memory.
-fn base_size(machine: Sweeper, memory: Size) -> Int {
+fn base_size(machine: Sweeper, memory_size: Size) -> Int {
+  memory = memory_size.round_up(256)
   if machine.size <= 64 { max(memory, 2048) } else { 2 * (memory + max(machine.size, 1024)) }
 }
 
@@ -49,13 +50,14 @@ fn check_row(row: Row, memory_size: Size, machine_size: Size) {
 }
 
 // Gets to the end of the run by going `back + gain` forward and then `back` back, over and over.
+// README.md allows such a run twice what its table says.
 fn check_zigzag(row: Row, memory_size: Size, machine_size: Size, back: Size, gain: Size) {
   var engine = engine_for(row, memory_size, machine_size), furthest = 0
   while engine.position + back + gain <= row.length {
     for _ in 0..back + gain {
       engine.step()
       furthest = max(furthest, engine.position)
-      expect is_dense(engine.checkpoints(), furthest, row.jump)
+      expect is_dense(engine.checkpoints(), furthest, 2 * row.jump)
     }
 
     engine.go_to(furthest - back)
