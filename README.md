@@ -92,10 +92,11 @@ The claims compare the engine with a plain run, which steps forward from the sta
 - Running backward stops at the most recent breakpoint hit, and goes to the start only if there's none. Running forward stops at the first.
 - `run_back_to_entry` goes to just after the last position whose call depth was lower, and goes to the start if there's none.
 - The room that's set aside for pages and checkpoints adds up to no more than the budget, at the size that's charged for each. Neither ever outgrows its room.
+- Every move ends, if your machine's methods and your breakpoints do.
 - A write inside memory changes just the bytes that it names, and never panics.
 
 **Where the proofs stop**
-- They cover calls that return. That a move never panics or hangs is only tested.
+- They cover calls that return. That a move never panics is only tested.
 - They take it that a machine changes its memory only by the two writes, and that its step and your breakpoints depend only on the registers and `memory.bytes`. The compiler is what holds you to that: the rest of a Memory is private, and neither can use the clock, files or any other port. So don't get round it by measuring a Memory with `bytes.memory_size`.
 - The moves are proved for any such machine. `Engine.new` is proved for the machines in this folder.
 

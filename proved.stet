@@ -12,6 +12,8 @@ pub fn go_and_come_back<M: Machine>(edit engine: Engine<M>, target: Size) {
       and engine.memory.bytes == old engine.memory.bytes
   }
 
+  claim terminates
+
   position = engine.position
   engine.go_to(target)
   engine.go_to(position)
@@ -43,6 +45,8 @@ pub fn run_back<M: Machine>(
     }
   }
 
+  claim terminates
+
   engine.run_back_to_breakpoint((machine, memory) => is_hit(machine, memory.bytes)) is :breakpoint
 }
 
@@ -65,6 +69,8 @@ pub fn run_forward<M: Machine>(
     }
   }
 
+  claim terminates
+
   engine.run_to_breakpoint(limit, (machine, memory) => is_hit(machine, memory.bytes)) is :breakpoint
 }
 
@@ -79,6 +85,7 @@ pub fn return_to_entry<M: Machine>(edit engine: Engine<M>) -> Bool {
 
   claim if is_deterministic<M>() { result or engine.position == 0 }
   claim stays_in(engine.start, engine.position, old engine.position, depth)
+  claim terminates
 
   engine.run_back_to_entry() is :arrived
 }

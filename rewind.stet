@@ -102,6 +102,7 @@ pub fn Engine.new(
 // Runs one instruction, or returns false if the machine has halted.
 pub fn Engine.step(edit self) -> ignorable Bool {
   claim @position == old @position + Int(result) and (result or has_halted(@machine))
+  claim terminates
 
   @run(1) is :arrived
 }
@@ -110,6 +111,7 @@ pub fn Engine.step(edit self) -> ignorable Bool {
 pub fn Engine.step_back(edit self) -> ignorable Bool {
   claim result == (old @position > 0)
   claim if is_deterministic<M>() { @position == old @position - Int(result) }
+  claim terminates
 
   if @position == 0 { return false }
   @go_to(@position - 1)
