@@ -92,6 +92,7 @@ The claims compare the engine with a plain run, which steps forward from the sta
 - Running backward stops at the most recent breakpoint hit, and goes to the start only if there's none. Running forward stops at the first.
 - `run_back_to_entry` goes to just after the last position whose call depth was lower, and goes to the start if there's none.
 - The room that's set aside for pages and checkpoints adds up to no more than the budget, at the size that's charged for each. Neither ever outgrows its room.
+- A budget is refused only if it's less than the charge for two checkpoints and two copies of each page, and the refusal names the smallest that's accepted.
 - Every move ends, if your machine's methods and your breakpoints do.
 - A write inside memory changes just the bytes that it names, and never panics.
 

@@ -33,7 +33,10 @@ internal fn Sizes.cost(self, room: Room) -> Int {
 }
 
 internal fn Sizes.room_in(self, budget: Size) -> Room fails BudgetTooSmall {
-  claim fails == (budget < @cost(Room { pages: 2 * page_count(@memory), checkpoints: 2 }))
+  spec smallest = @cost(Room { pages: 2 * page_count(@memory), checkpoints: 2 })
+
+  claim fails == (budget < smallest)
+  claim if fails refusal { refusal.budget == budget and refusal.needed == smallest }
   claim if succeeds { @cost(result) <= budget }
   claim if succeeds {
     result.pages * page_size >= 2 * @memory

@@ -83,7 +83,13 @@ pub fn Engine.new(
       and result.sizes.cost(result.room()) <= budget
   }
 
-  claim if fails refusal { refusal.budget == budget and budget < refusal.needed }
+  // It's refused only if two checkpoints and two copies of each page don't fit.
+  spec needed = budgets.Sizes { memory: (old image).size, machine: machine.size_in_bytes() }.cost(
+    budgets.Room { pages: 2 * memories.page_count((old image).size), checkpoints: 2 }
+  )
+
+  claim fails == (budget < needed)
+  claim if fails refusal { refusal.budget == budget and refusal.needed == needed }
 
   start: ProofOnly<State<M>> = proof_only(State { machine, bytes: image })
   sizes = budgets.Sizes { memory: image.size, machine: machine.size_in_bytes() }
