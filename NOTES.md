@@ -30,3 +30,5 @@
 - At a function's entry, `run_back_to_entry` stays put. A tail call that leaves the call depth alone
   counts as part of its caller.
 - A breakpoint's test may be asked about positions out of order.
+- `bytes.memory_size` returns none for a Memory or an Engine. Use `memory.bytes.size` or
+  `history_size()`.

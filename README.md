@@ -98,7 +98,7 @@ The claims compare the engine with a plain run, which steps forward from the sta
 
 **Where the proofs stop**
 - They cover calls that return. That a move never panics is only tested.
-- They take it that a machine changes its memory only by the two writes, and that its step and your breakpoints depend only on the registers and `memory.bytes`. The compiler is what holds you to that: the rest of a Memory is private, and neither can use the clock, files or any other port. So don't get round it by measuring a Memory with `bytes.memory_size`.
+- They take it that a machine changes its memory only by the two writes, and that its step and your breakpoints depend only on the registers and `memory.bytes`. The compiler is what holds you to that: the rest of a Memory is private and can't be measured, and neither can use the clock, files or any other port. That's only tested, by test/misuse.sh.
 - The moves are proved for any such machine. `Engine.new` is proved for the machines in this folder.
 
 **Only tested**

@@ -10,6 +10,8 @@ pub const page_size = 256
 // The pool's page `slot` holds what the memory's page `page` had before it was written.
 type Entry { page: Size, slot: Size }
 
+sealed Unmeasurable
+
 // It's unique, and callers can't make one, so a machine can't get round the log by replacing it.
 pub unique type Memory {
   pub readonly bytes: List<u8>,
@@ -23,6 +25,9 @@ pub unique type Memory {
   pool: List<u8>,
   // The most entries that the budget has room for.
   internal readonly capacity: Size,
+  // `bytes.memory_size` sees into private fields, unless the type holds a seal. A machine that
+  // could measure the log would run differently in a replay.
+  seal: Unmeasurable<Bool>,
   // For proofs, the bytes that each mark goes back to. The last is where this period began.
   internal readonly past: ProofOnly<List<List<u8>>>,
 } where entries.size <= capacity
@@ -60,8 +65,9 @@ internal fn Memory.new(take bytes: List<u8>, capacity: Size) -> Memory {
   entries.reserve_exact(capacity)
   pool.reserve_exact(capacity * page_size)
   stamps = List.filled(page_count(bytes.size), 0)
+  seal = Unmeasurable(true)
   past: ProofOnly<List<List<u8>>> = proof_only([bytes])
-  Memory { bytes, stamps, period: 1, entries, log_size: 0, pool, capacity, past }
+  Memory { bytes, stamps, period: 1, entries, log_size: 0, pool, capacity, seal, past }
 }
 
 // Stores one byte. To read, use `bytes`.

@@ -105,6 +105,7 @@ internal fn Memory.duplicate(self) -> Memory {
     log_size: @log_size,
     pool: @pool,
     capacity: @capacity,
+    seal: @seal,
     past: @past,
   }
 }
