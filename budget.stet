@@ -1,5 +1,5 @@
-// Splits a budget between saved pages and checkpoints. Both lists are allocated once, at these
-// sizes, so the budget covers their spare capacity too.
+// Splits a budget between saved pages, checkpoints and inputs. Their lists are allocated once, at
+// these sizes, so the budget covers their spare capacity too.
 
 import ./memory { page_count, page_size }
 
@@ -12,7 +12,10 @@ const stamp_cost = 8
 // A checkpoint's position, lowest depth and mark, with up to 8 bytes of padding.
 const checkpoint_overhead = 32
 
-// The budget can't be sure of holding both the start and the newest checkpoint.
+// An input's position and value.
+const input_cost = 16
+
+// The budget can't be sure of holding the start, the newest checkpoint and the room for inputs.
 pub data BudgetTooSmall { budget: Size, needed: Int }
 
 BudgetTooSmall is Shown {
@@ -21,8 +24,8 @@ BudgetTooSmall is Shown {
   }
 }
 
-// A number of saved pages and of checkpoints.
-internal data Room { pages: Size, checkpoints: Size }
+// A number of saved pages, of checkpoints and of inputs.
+internal data Room { pages: Size, checkpoints: Size, inputs: Size = 0 }
 
 internal data Sizes { memory: Size, machine: Size }
 
@@ -30,14 +33,15 @@ internal fn Sizes.cost(self, room: Room) -> Int {
   page_count(@memory) * stamp_cost
     + room.pages * saved_page_cost
     + room.checkpoints * (@machine + checkpoint_overhead)
+    + room.inputs * input_cost
 }
 
-internal fn Sizes.room_in(self, budget: Size) -> Room fails BudgetTooSmall {
-  spec smallest = @cost(Room { pages: 2 * page_count(@memory), checkpoints: 2 })
+internal fn Sizes.room_in(self, budget: Size, inputs: Size = 0) -> Room fails BudgetTooSmall {
+  spec smallest = @cost(Room { pages: 2 * page_count(@memory), checkpoints: 2, inputs })
 
   claim fails == (budget < smallest)
   claim if fails refusal { refusal.budget == budget and refusal.needed == smallest }
-  claim if succeeds { @cost(result) <= budget }
+  claim if succeeds { @cost(result) <= budget and result.inputs == inputs }
   claim if succeeds {
     result.pages * page_size >= 2 * @memory
       and result.pages >= 2 * page_count(@memory)
@@ -46,7 +50,7 @@ internal fn Sizes.room_in(self, budget: Size) -> Room fails BudgetTooSmall {
 
   // The start may come to need a copy of every page, and so may the newest checkpoint. Without that
   // one, even a step back within an interval would replay the whole run.
-  least = Room { pages: 2 * page_count(@memory), checkpoints: 2 }
+  least = Room { pages: 2 * page_count(@memory), checkpoints: 2, inputs }
   needed = @cost(least)
   if budget < needed { fail BudgetTooSmall { budget, needed } }
 
@@ -56,5 +60,5 @@ internal fn Sizes.room_in(self, budget: Size) -> Room fails BudgetTooSmall {
   checkpoint_cost = @machine + checkpoint_overhead
   checkpoints = spare / (checkpoint_cost + max(checkpoint_cost, 4 * saved_page_cost))
   pages = (spare - checkpoints * checkpoint_cost) / saved_page_cost
-  Room { pages: least.pages + pages, checkpoints: least.checkpoints + checkpoints }
+  Room { pages: least.pages + pages, checkpoints: least.checkpoints + checkpoints, inputs }
 }

@@ -13,3 +13,9 @@ test "pages get at least half of a large budget, however large the machine is" {
   room = Sizes { memory: 1 << 20, machine: each(0, 64, 1 << 16) }.room_in(64 << 20)
   expect room.pages * saved_page_cost >= 32 << 20 and room.checkpoints >= 495
 }
+
+test "history gets just what's left after the room for inputs" (spare: u32, inputs: u32) {
+  sizes = Sizes { memory: 1000, machine: 16 }
+  left = 2304 + Int(spare)
+  expect sizes.room_in(left + 16 * Int(inputs), inputs) == Room { ..sizes.room_in(left), inputs }
+}

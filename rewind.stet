@@ -15,6 +15,7 @@ import ./plain {
   is_deterministic, is_on_run, reaches, reaches_earlier, replay_never_halts, state_at, only_writes,
   step_keeps_history, stays_in, step_stays_on_run,
 }
+import ./recording { Recording }
 
 pub trait Machine = machines.Machine
 pub type Memory = memories.Memory
@@ -38,6 +39,7 @@ pub unique type Engine<M: Machine> {
   interval: Interval,
   sizes: budgets.Sizes,
   history: History<M>,
+  recording: Recording,
   // For proofs, what the engine was given.
   internal readonly start: ProofOnly<State<M>>,
 }
@@ -53,24 +55,30 @@ pub unique type Engine<M: Machine> {
   claim is_on_run(@start, @position, @state())
   claim @history.records(@start, @memory) and @history.knows_depths(@start, @position + 1)
 
-  // History's room never changes, so what `new` claims of it always holds.
+  // The room never changes, so what `new` claims of it always holds.
   claim every method { @room() == (old self).room() and @sizes == old @sizes }
 
 spec fn Engine.room(self) -> budgets.Room {
-  budgets.Room { pages: @memory.capacity, checkpoints: @history.capacity }
+  budgets.Room {
+    pages: @memory.capacity,
+    checkpoints: @history.capacity,
+    inputs: @recording.capacity,
+  }
 }
 
 spec fn Engine.state(self) -> State<M> { State { machine: @machine, bytes: @memory.bytes } }
 
 // Wraps a machine whose memory starts as `image`, and stays that size.
 //
-// History never takes more than `budget` bytes, which are reserved at once. That has to be a little
-// over twice the memory's size, and it takes 16 times or more to keep moves back quick.
+// History and inputs never take more than `budget` bytes, which are reserved at once. The room for
+// `max_inputs` takes 16 bytes for each. What's left has to be a little over twice the memory's
+// size, and it takes 16 times or more to keep moves back quick.
 pub fn Engine.new(
   machine: M,
   take image: List<u8>,
   budget: Size,
   interval: Interval = 10_000,
+  max_inputs: Size = 0,
 ) -> Engine<M> fails BudgetTooSmall {
   claim if succeeds {
     result.position == 0 and identical(result.start, State { machine, bytes: image })
@@ -80,20 +88,21 @@ pub fn Engine.new(
   claim if succeeds {
     result.sizes.machine == machine.size_in_bytes()
       and result.sizes.memory == image.size
+      and result.room().inputs == max_inputs
       and result.sizes.cost(result.room()) <= budget
   }
 
-  // It's refused only if two checkpoints and two copies of each page don't fit.
+  // It's refused only if two checkpoints, two copies of each page and 16 bytes an input don't fit.
   spec needed = budgets.Sizes { memory: (old image).size, machine: machine.size_in_bytes() }.cost(
     budgets.Room { pages: 2 * memories.page_count((old image).size), checkpoints: 2 }
-  )
+  ) + 16 * max_inputs
 
   claim fails == (budget < needed)
   claim if fails refusal { refusal.budget == budget and refusal.needed == needed }
 
   start: ProofOnly<State<M>> = proof_only(State { machine, bytes: image })
   sizes = budgets.Sizes { memory: image.size, machine: machine.size_in_bytes() }
-  room = sizes.room_in(budget)
+  room = sizes.room_in(budget, max_inputs)
   Engine {
     machine,
     memory: Memory.new(image, room.pages),
@@ -101,6 +110,7 @@ pub fn Engine.new(
     interval,
     sizes,
     history: History.new(machine, room.checkpoints),
+    recording: Recording.new(room.inputs),
     start,
   }
 }

@@ -6,6 +6,12 @@ test "a budget that couldn't keep the start and the newest checkpoint is refused
   expect Engine.new(Sweeper { pages: 4 }, zeros(4), 2048) fails BudgetTooSmall { needed: 2304, .. }
 }
 
+test "the room for inputs adds to the smallest budget, however much is asked for" {
+  max_inputs = each(0, 1, 1000, 1 << 56)
+  expect Engine.new(Sweeper { pages: 4 }, zeros(4), 2303, max_inputs: max_inputs) fails refusal
+    and refusal.needed == 2304 + 16 * max_inputs
+}
+
 test "each checkpoint is charged the machine's whole size" {
   size = each(0, 33, 5000, 1 << 20)
   expect Engine.new(Sweeper { pages: 0, size: u32(size) }, [], 0) fails refusal
