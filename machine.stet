@@ -11,6 +11,13 @@ pub trait Machine: Plain {
   // `inline fn`, which can double a simple machine's speed.
   step(edit self, edit memory: Memory) uses nothing
 
+  // Takes an input that was given to `Engine.send`, in place of an instruction, and again in each
+  // replay. It may do whatever `step` may, and is never called on a machine that has halted. A
+  // machine that leaves it out ignores its inputs.
+  //
+  // A type that leaves it out can't have a method of the same name, so the name is an unusual one.
+  take_sent_input(edit self, _input: u64, edit _memory: Memory) uses nothing {}
+
   // Whether the machine has stopped for good, as after a halt instruction or a fault.
   is_halted(self) -> Bool uses nothing
 

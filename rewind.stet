@@ -2,7 +2,7 @@
 //
 // An Engine runs your machine, and takes a checkpoint at intervals. To reach an earlier
 // instruction, it restores the checkpoint before it and runs forward. Old checkpoints are merged as
-// needed to keep history within a budget.
+// needed to keep history within a budget. Inputs are recorded, and each replay takes them again.
 
 pub module
 
@@ -15,13 +15,14 @@ import ./plain {
   is_deterministic, is_on_run, reaches, reaches_earlier, replay_never_halts, state_at, only_writes,
   step_keeps_history, stays_in, step_stays_on_run,
 }
-import ./recording { Recording }
+import ./recording as recordings { Recording }
 
 pub trait Machine = machines.Machine
 pub type Memory = memories.Memory
 pub type BudgetTooSmall = budgets.BudgetTooSmall
+pub type Input = recordings.Input
 
-// How many instructions there are from one new checkpoint to the next.
+// How many positions there are from one new checkpoint to the next.
 pub type Interval = Size where it >= 1
 
 // Why a move ended.
@@ -31,11 +32,21 @@ pub type Stop =
   | halted      // The machine halted before either of those.
   | start       // It went back to the start, and found nothing on the way.
 
+// Whether an input was accepted, or else the first reason why not. A refusal isn't a failure, since
+// one that wasn't caught would end the program.
+pub type SendResult =
+  | accepted
+  | before_present  // The engine has gone back. Go to the present, or forget the future.
+  | halted          // The machine has halted.
+  | full            // The room for inputs is full.
+
 pub unique type Engine<M: Machine> {
   pub readonly machine: M,
   pub readonly memory: Memory,
-  // The number of instructions that the machine has run. The start is 0.
+  // The number of instructions and inputs since the start, which is 0.
   pub readonly position: Size,
+  // The furthest position that has been reached, and not forgotten.
+  pub readonly present: Size,
   interval: Interval,
   sizes: budgets.Sizes,
   history: History<M>,
@@ -107,6 +118,7 @@ pub fn Engine.new(
     machine,
     memory: Memory.new(image, room.pages),
     position: 0,
+    present: 0,
     interval,
     sizes,
     history: History.new(machine, room.checkpoints),
@@ -115,7 +127,20 @@ pub fn Engine.new(
   }
 }
 
-// Runs one instruction, or returns false if the machine has halted.
+// Records an input and has the machine take it, which moves on by one position.
+pub fn Engine.send(edit self, value: u64) -> SendResult {
+  if @position < @present { return :before_present }
+  if @machine.is_halted() { return :halted }
+  if @recording.is_full() { return :full }
+  @recording.add(Input { position: @position, value })
+  @step()
+  :accepted
+}
+
+// Every recorded input, oldest first, including those that are ahead of the current position.
+pub fn Engine.inputs(self) -> [Input] { @recording.inputs }
+
+// Runs one instruction, or takes the input that's recorded here. It returns false at a halt.
 pub fn Engine.step(edit self) -> ignorable Bool {
   claim @position == old @position + Int(result) and (result or has_halted(@machine))
   claim terminates
@@ -123,7 +148,7 @@ pub fn Engine.step(edit self) -> ignorable Bool {
   @run(1) is :arrived
 }
 
-// Undoes one instruction, or returns false at the start.
+// Undoes one instruction or input, or returns false at the start.
 pub fn Engine.step_back(edit self) -> ignorable Bool {
   claim result == (old @position > 0)
   claim if is_deterministic<M>() { @position == old @position - Int(result) }
@@ -156,7 +181,7 @@ pub fn Engine.go_to(edit self, target: Size) -> ignorable Stop {
   stop
 }
 
-// Runs `count` instructions, or until the machine halts.
+// Runs on by `count` positions, or until the machine halts.
 pub fn Engine.run(edit self, count: Size) -> ignorable Stop {
   claim result is :arrived | :halted
   claim if result is :arrived {
@@ -168,8 +193,8 @@ pub fn Engine.run(edit self, count: Size) -> ignorable Stop {
   @run_to_breakpoint(count, (_, _) => false)
 }
 
-// Runs to the next position where `is_hit` is true, but for at most `limit` instructions. The
-// current position doesn't count, so calling this again finds the next hit.
+// Runs to the next position where `is_hit` is true, but for at most `limit` positions. The current
+// position doesn't count, so calling this again finds the next hit.
 pub fn Engine.run_to_breakpoint(
   edit self,
   limit: Size,
@@ -188,7 +213,7 @@ pub fn Engine.run_to_breakpoint(
     answers(@start, at, is_hit, false)
   }
 
-  var left = limit
+  var left = limit, next_input = @recording.count_before(@position)
   while left > 0 {
     decreases left
     invariant @position + left == old @position + limit
@@ -197,7 +222,14 @@ pub fn Engine.run_to_breakpoint(
 
     start = @position
     due = @interval - start % @interval
-    stop = @run_stretch(min(left, due), is_hit)
+    count = @recording.steps_until(next_input, start, min(left, due))
+    stop = if count > 0 {
+      @run_stretch(count, is_hit)
+    } else {
+      next_input += 1
+      @take_input(@recording.inputs[next_input - 1].value, is_hit)
+    }
+
     if @position - start == due { @history.add(@position, @machine, edit @memory) }
     if stop is not :arrived { return stop }
     left -= @position - start
@@ -264,11 +296,12 @@ pub fn Engine.checkpoints(self) -> List<Size> { @history.positions() }
 
 // How many bytes of the budget are in use.
 pub fn Engine.history_size(self) -> Int {
-  @sizes.cost(budgets.Room { pages: @memory.log_size, checkpoints: @history.size() })
+  inputs = @recording.inputs.size
+  @sizes.cost(budgets.Room { pages: @memory.log_size, checkpoints: @history.size(), inputs })
 }
 
-// The hot loop, which runs between one checkpoint and the next. It works on locals, so that they
-// can stay in registers.
+// The hot loop, which runs up to the next checkpoint or input. It works on locals, so that they can
+// stay in registers.
 fn Engine.run_stretch(
   edit self,
   count: Size,
@@ -318,8 +351,23 @@ fn Engine.run_stretch(
 
   @machine = machine
   @position += done
+  @present = max(@present, @position)
   @history.note_depth(lowest_depth)
   stop
+}
+
+// Has the machine take the input that's recorded at this position.
+fn Engine.take_input(
+  edit self,
+  value: u64,
+  is_hit: pure fn(M, Memory) -> Bool uses nothing,
+) -> Stop {
+  if @machine.is_halted() { return :halted }
+  @machine.take_sent_input(value, edit @memory)
+  @position += 1
+  @present = max(@present, @position)
+  @history.note_depth(@machine.call_depth())
+  if is_hit(@machine, @memory) { :breakpoint } else { :arrived }
 }
 
 fn Engine.restore(edit self, target: Size) {
@@ -383,23 +431,42 @@ fn Engine.find_last_in_gap(
   claim @position < end
 
   @restore(end - 1)
-  spec past = @memory.past
-  proof answer_counts(@start, @position, is_hit, @machine, @memory)
   var hit: Size? = if is_hit(@machine, @memory) { @position } else { none }
-  for position in @position + 1..end {
-    invariant @memory.past == past and @memory.capacity == old @memory.capacity
-    invariant is_on_run(@start, position - 1, State { machine: @machine, bytes: @memory.bytes })
-    invariant is_last_hit(@start, hit, @position, position, is_hit)
+  var position = @position, next_input = @recording.count_before(@position)
+  while position < end - 1 {
+    decreases end - position
 
-    proof replay_never_halts(@start, position - 1, @machine, @memory, end)
-    proof step_stays_on_run(@start, position - 1, @machine, @memory)
-    proof step_keeps_history(@machine, @memory)
-    @machine.step(edit @memory)
-    proof answer_counts(@start, position, is_hit, @machine, @memory)
-    if is_hit(@machine, @memory) { hit = position }
+    count = @recording.steps_until(next_input, position, end - 1 - position)
+    if count > 0 {
+      hit = search_stretch(edit @machine, edit @memory, position, count, is_hit) else hit
+      position += count
+    } else {
+      @machine.take_sent_input(@recording.inputs[next_input].value, edit @memory)
+      next_input += 1
+      position += 1
+      if is_hit(@machine, @memory) { hit = position }
+    }
   }
 
   // The engine is out of step with its position here, so its own methods can't be called.
   @position = @history.restore(@position, edit @machine, edit @memory)
+  hit
+}
+
+// The search's hot loop. It runs `count` instructions from the position `from`, and returns the
+// last position that they reach where `is_hit` is true.
+fn search_stretch<M: Machine>(
+  edit machine: M,
+  edit memory: Memory,
+  from: Size,
+  count: Size,
+  is_hit: pure fn(M, Memory) -> Bool uses nothing,
+) -> Size? {
+  var hit: Size? = none
+  for position in from + 1..from + count + 1 {
+    machine.step(edit memory)
+    if is_hit(machine, memory) { hit = position }
+  }
+
   hit
 }
