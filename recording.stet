@@ -34,6 +34,11 @@ internal fn Recording.add(edit self, input: Input) {
   @inputs.push(input)
 }
 
+// Drops the inputs that were sent at `position` or later.
+internal fn Recording.forget_from(edit self, position: Size) {
+  @inputs.truncate(@count_before(position))
+}
+
 // How many inputs were sent before `position`, which is the index of the next one to take there.
 internal fn Recording.count_before(self, position: Size) -> Size {
   @inputs.partition_point(input => input.position < position)

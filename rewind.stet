@@ -137,6 +137,13 @@ pub fn Engine.send(edit self, value: u64) -> SendResult {
   :accepted
 }
 
+// Makes this position the present, and drops the inputs that were sent at it or later.
+pub fn Engine.forget_future(edit self) {
+  // Going back has already dropped the later checkpoints.
+  @recording.forget_from(@position)
+  @present = @position
+}
+
 // Every recorded input, oldest first, including those that are ahead of the current position.
 pub fn Engine.inputs(self) -> [Input] { @recording.inputs }
 

@@ -89,6 +89,20 @@ test "an input is refused before the present, or when the room is full, and chan
   expect engine.present == 10 and engine.inputs() == game_inputs
 }
 
+test "forgetting the future frees its inputs' room for different ones" {
+  var engine = game()
+  engine.go_to(7)
+  engine.forget_future()
+  expect reading(engine) == (7, 23, 5) and engine.present == 7
+  expect engine.inputs() == game_inputs[..2]
+  expect engine.send(2) == :accepted
+  engine.run(2)
+  expect reading(engine) == (10, 27, 2)
+  engine.go_to(0)
+  engine.go_to(10)
+  expect reading(engine) == (10, 27, 2)
+}
+
 test "an input that raises the call depth is a call" {
   var engine = with_room_for(2)
   expect engine.send(4) == :accepted
