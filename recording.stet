@@ -6,10 +6,12 @@ pub data Input { position: Size, value: u64 }
 
 internal type Recording {
   internal readonly inputs: List<Input>,
+  // How many of them are before the engine's position. Keeping this spares each step a search.
+  taken: Size,
   // The most inputs that the budget has room for.
   internal readonly capacity: Size,
 }
-  claim @inputs.size <= @capacity
+  claim @taken <= @inputs.size <= @capacity
 
   // They're in order, and no two share a position.
   claim every later in 0..@inputs.size {
@@ -21,7 +23,7 @@ internal fn Recording.new(capacity: Size) -> Recording {
 
   var inputs = List<Input>()
   inputs.reserve_exact(capacity)
-  Recording { inputs, capacity }
+  Recording { inputs, taken: 0, capacity }
 }
 
 internal fn Recording.is_full(self) -> Bool { @inputs.size == @capacity }
@@ -34,18 +36,21 @@ internal fn Recording.add(edit self, input: Input) {
   @inputs.push(input)
 }
 
-// Drops the inputs that were sent at `position` or later.
-internal fn Recording.forget_from(edit self, position: Size) {
-  @inputs.truncate(@count_before(position))
+// How many instructions can run from `position` before the next input is due, up to `limit`.
+internal fn Recording.steps_until_next(self, position: Size, limit: Size) -> Size {
+  if @taken == @inputs.size { limit } else { min(limit, @inputs[@taken].position - position) }
 }
 
-// How many inputs were sent before `position`, which is the index of the next one to take there.
-internal fn Recording.count_before(self, position: Size) -> Size {
-  @inputs.partition_point(input => input.position < position)
+internal fn Recording.take_next(edit self) -> u64 {
+  require @taken < @inputs.size
+
+  @taken += 1
+  @inputs[@taken - 1].value
 }
 
-// How many instructions can run from `position` before the input at `next` is due, up to `limit`.
-internal fn Recording.steps_until(self, next: Size, position: Size, limit: Size) -> Size {
-  input = @inputs.get(next) else return limit
-  min(limit, input.position - position)
+// Makes the inputs that were sent at `position` or later the ones that are still to take.
+internal fn Recording.rewind_to(edit self, position: Size) {
+  @taken = @inputs.partition_point(input => input.position < position)
 }
+
+internal fn Recording.forget_untaken(edit self) { @inputs.truncate(@taken) }

@@ -140,7 +140,7 @@ pub fn Engine.send(edit self, value: u64) -> SendResult {
 // Makes this position the present, and drops the inputs that were sent at it or later.
 pub fn Engine.forget_future(edit self) {
   // Going back has already dropped the later checkpoints.
-  @recording.forget_from(@position)
+  @recording.forget_untaken()
   @present = @position
 }
 
@@ -152,7 +152,8 @@ pub fn Engine.step(edit self) -> ignorable Bool {
   claim @position == old @position + Int(result) and (result or has_halted(@machine))
   claim terminates
 
-  @run(1) is :arrived
+  // With a closure of its own, this gets a loop that's built for one step, and beats `run(1)`.
+  @run_to_breakpoint(1, (_, _) => false) is :arrived
 }
 
 // Undoes one instruction or input, or returns false at the start.
@@ -220,7 +221,7 @@ pub fn Engine.run_to_breakpoint(
     answers(@start, at, is_hit, false)
   }
 
-  var left = limit, next_input = @recording.count_before(@position)
+  var left = limit
   while left > 0 {
     decreases left
     invariant @position + left == old @position + limit
@@ -229,14 +230,8 @@ pub fn Engine.run_to_breakpoint(
 
     start = @position
     due = @interval - start % @interval
-    count = @recording.steps_until(next_input, start, min(left, due))
-    stop = if count > 0 {
-      @run_stretch(count, is_hit)
-    } else {
-      next_input += 1
-      @take_input(@recording.inputs[next_input - 1].value, is_hit)
-    }
-
+    count = @recording.steps_until_next(start, min(left, due))
+    stop = if count > 0 { @run_stretch(count, is_hit) } else { @take_input(is_hit) }
     if @position - start == due { @history.add(@position, @machine, edit @memory) }
     if stop is not :arrived { return stop }
     left -= @position - start
@@ -364,13 +359,9 @@ fn Engine.run_stretch(
 }
 
 // Has the machine take the input that's recorded at this position.
-fn Engine.take_input(
-  edit self,
-  value: u64,
-  is_hit: pure fn(M, Memory) -> Bool uses nothing,
-) -> Stop {
+fn Engine.take_input(edit self, is_hit: pure fn(M, Memory) -> Bool uses nothing) -> Stop {
   if @machine.is_halted() { return :halted }
-  @machine.take_sent_input(value, edit @memory)
+  @machine.take_sent_input(@recording.take_next(), edit @memory)
   @position += 1
   @present = max(@present, @position)
   @history.note_depth(@machine.call_depth())
@@ -382,6 +373,7 @@ fn Engine.restore(edit self, target: Size) {
   claim @position == @history.newest()
 
   @position = @history.restore(target, edit @machine, edit @memory)
+  @recording.rewind_to(@position)
 }
 
 // `hit` is the last position in `from..end` where `is_hit` is true, or none if there isn't one.
@@ -439,17 +431,16 @@ fn Engine.find_last_in_gap(
 
   @restore(end - 1)
   var hit: Size? = if is_hit(@machine, @memory) { @position } else { none }
-  var position = @position, next_input = @recording.count_before(@position)
+  var position = @position
   while position < end - 1 {
     decreases end - position
 
-    count = @recording.steps_until(next_input, position, end - 1 - position)
+    count = @recording.steps_until_next(position, end - 1 - position)
     if count > 0 {
       hit = search_stretch(edit @machine, edit @memory, position, count, is_hit) else hit
       position += count
     } else {
-      @machine.take_sent_input(@recording.inputs[next_input].value, edit @memory)
-      next_input += 1
+      @machine.take_sent_input(@recording.take_next(), edit @memory)
       position += 1
       if is_hit(@machine, @memory) { hit = position }
     }
@@ -457,6 +448,7 @@ fn Engine.find_last_in_gap(
 
   // The engine is out of step with its position here, so its own methods can't be called.
   @position = @history.restore(@position, edit @machine, edit @memory)
+  @recording.rewind_to(@position)
   hit
 }
 
