@@ -11,6 +11,10 @@ Caller is Machine {
     @at += 1
   }
 
+  fn take_sent_input(edit self, input: u64, edit _memory: Memory) {
+    @depth += Int(input == '(') - Int(input == ')')
+  }
+
   fn is_halted(self) -> Bool { @at == @end }
   fn call_depth(self) -> Int { @depth }
   fn size_in_bytes(self) -> Size { 24 }
@@ -52,6 +56,14 @@ test "a function that was entered before the start does too" {
 
 test "a call is found after its checkpoint has been merged" {
   expect entry_of("(" + ".".repeat(100) + ")(" + "(.)".repeat(100)) == (103, :arrived)
+}
+
+test "a return and a call are seen when they're two inputs in a row" {
+  var engine = Engine.new(Caller { end: 5 }, copy "(....".bytes, 1 << 20, each(1, 3, 1000), 2)
+  engine.run(3)
+  expect engine.send(')') == :accepted and engine.send('(') == :accepted
+  engine.run(2)
+  expect engine.run_back_to_entry() == :arrived and engine.position == 5
 }
 
 test "a return that has been undone is forgotten" {

@@ -1,5 +1,5 @@
-// Compares the engine with a list of every state, through generated moves.
-import rewind { Engine, Stop }
+// Compares the engine with a list of every state, through generated moves and inputs.
+import rewind { Engine, Input, SendResult, Stop }
 import ../memory { steps_run }
 import ./scrambler { Scrambler, State, every_state, first_state, smallest_budget }
 
@@ -19,13 +19,42 @@ type Move =
   | run_to_breakpoint(Position, Rarity)
   | run_back_to_breakpoint(Rarity)
   | run_back_to_entry
+  | send(u64)
+  | forget_future
+
+// Moves that are drawn alone seldom get an input accepted, or several close together.
+type Pause = Int where 0 <= it <= 12
+type Turn = move(Move) | play(Pause, u64) | play_instead(u64)
+
+fn moves_in(turn: Turn) -> List<Move> {
+  match turn {
+    :move(move) => [move]
+    :play(pause, value) => [:run(pause), :send(value)]
+    :play_instead(value) => [:forget_future, :send(value)]
+  }
+}
 
 type MemorySize = Int where 0 <= it <= 1500
 type Interval = Int where 1 <= it <= 20
 
 // How far the budget is above the smallest. Most of these make the engine thin its history.
 type Spare = Int where 0 <= it <= 30
-type Setup { seed: u64, memory_size: MemorySize, interval: Interval, spare: Spare }
+type MaxInputs = Int where 0 <= it <= 30
+
+type Setup {
+  seed: u64,
+  memory_size: MemorySize,
+  interval: Interval,
+  spare: Spare,
+  max_inputs: MaxInputs,
+}
+
+table send_result(is_in_past: Bool, has_halted: Bool, is_full: Bool) -> SendResult {
+  true  | _     | _     => :before_present
+  false | true  | _     => :halted
+  false | false | true  => :full
+  false | false | false => :accepted
+}
 
 fn is_hit(machine: Scrambler, bytes: [u8], rarity: Rarity) -> Bool {
   (Int(machine.register >> 33) + (bytes.last() else 0)) % rarity == 0
@@ -72,11 +101,11 @@ fn gap_start(position: Int, checkpoints: [Size]) -> Int {
   checkpoints.filter(at => at <= position).max() else panic("the start has a checkpoint")
 }
 
-test "every move ends where the plain version does" (setup: Setup, moves: List<Move>) {
+fn check_moves(setup: Setup, moves: [Move]) {
   first = first_state(setup.seed, setup.memory_size, steps)
-  states = every_state(first)
-  budget = smallest_budget(first) + setup.spare * 700
-  var engine = Engine.new(first.machine, first.bytes, budget, setup.interval)
+  var states = every_state(first), inputs = List<Input>(), present = 0
+  budget = smallest_budget(first) + setup.spare * 700 + setup.max_inputs * 16
+  var engine = Engine.new(first.machine, first.bytes, budget, setup.interval, setup.max_inputs)
   for move in moves {
     before = engine.position
     checkpoints = engine.checkpoints()
@@ -115,8 +144,24 @@ test "every move ends where the plain version does" (setup: Setup, moves: List<M
         expect (engine.position, stop)
           == if entry(states, before) is some(at) { (at, Stop.arrived) } else { (0, Stop.start) }
       }
+      :send(value) => {
+        expected = send_result(before < present, before == steps, inputs.size == setup.max_inputs)
+        expect engine.send(value) == expected
+        expect engine.position == before + Int(expected is :accepted)
+        if expected is :accepted { inputs.push(Input { position: before, value }) }
+        states = every_state(first, inputs)
+      }
+      :forget_future => {
+        engine.forget_future()
+        expect engine.position == before
+        present = before
+        inputs.retain(input => input.position < before)
+        states = every_state(first, inputs)
+      }
     }
 
+    present = max(present, engine.position)
+    expect engine.present == present and engine.inputs() == inputs
     expect engine.machine == states[engine.position].machine
     expect engine.memory.bytes == states[engine.position].bytes
     expect engine.history_size() <= budget
@@ -127,4 +172,21 @@ test "every move ends where the plain version does" (setup: Setup, moves: List<M
 
   engine.go_to(0)
   expect engine.machine == first.machine and engine.memory.bytes == first.bytes
+
+  // The list gives the same run in an engine with another budget and interval.
+  var other = Engine.new(first.machine, first.bytes, 100_000, 21 - setup.interval, inputs.size)
+  for input in engine.inputs() {
+    expect other.go_to(input.position) == :arrived and other.send(input.value) == :accepted
+  }
+
+  other.go_to(present)
+  expect other.machine == states[present].machine and other.memory.bytes == states[present].bytes
+}
+
+test "every move ends where the plain version does" (setup: Setup, moves: List<Move>) {
+  check_moves(setup, moves)
+}
+
+test "that's so after many inputs too" (setup: Setup, turns: List<Turn>, moves: List<Move>) {
+  check_moves(setup, turns.flat_map(moves_in) + moves)
 }

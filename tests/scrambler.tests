@@ -1,5 +1,5 @@
 // A machine for tests, and a plain version of the engine that keeps a whole copy of every state.
-import rewind { Engine, Machine, Memory }
+import rewind { Engine, Input, Machine, Memory }
 import ../memory { count_step }
 
 // Each step mixes a byte of memory into its register, and writes where that says. So one byte
@@ -45,6 +45,12 @@ pub Scrambler is Machine {
     }
   }
 
+  // An input is mixed in, and then does all that a step does. So it may call, return or halt.
+  fn take_sent_input(edit self, input: u64, edit memory: Memory) {
+    @register ^= ~input
+    @step(edit memory)
+  }
+
   fn is_halted(self) -> Bool { @steps_left == 0 }
   fn call_depth(self) -> Int { @depth }
   fn size_in_bytes(self) -> Size { 24 }
@@ -60,9 +66,13 @@ pub fn first_state(seed: u64, memory_size: Size, steps: Size) -> State {
 }
 
 // Returns the state at every position, from the start until the machine halts.
-pub fn every_state(first: State) -> List<State> {
+pub fn every_state(first: State, inputs: [Input] = []) -> List<State> {
   var state = first, states: List<State> = [first]
   while state.machine.steps_left > 0 {
+    for input in inputs {
+      if input.position == states.size - 1 { state.machine.register ^= ~input.value }
+    }
+
     write = state.machine.execute(state.bytes)
     for offset, byte in write.bytes { state.bytes[write.address + offset] = byte }
     states.push(state)
