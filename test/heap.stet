@@ -3,7 +3,7 @@ import rewind { Engine, Machine, Memory }
 import runtime
 import tasks
 
-// The allocator rounds up each of history's five blocks. The most that was seen is 11 KB in all.
+// The allocator rounds up each of the budget's six blocks. The most that was seen is 11 KB in all.
 const rounding = 16 << 10
 
 // Writes to each of its first `pages` pages in every step.
@@ -23,12 +23,16 @@ fn heap_left() -> Int {
   runtime.read(:memory_left) else panic("the work has a memory limit")
 }
 
-fn check<M: Machine>(what: Str, machine: M, memory_size: Size, budget: Size) {
+fn check<M: Machine>(what: Str, machine: M, memory_size: Size, budget: Size, inputs: Size = 0) {
   image = List.filled(memory_size, u8(0))
   before = heap_left()
-  var engine = Engine.new(machine, image, budget, 1)
+  var engine = Engine.new(machine, image, budget, 1, inputs)
   reserved = before - heap_left()
   if reserved > budget + rounding { panic("{what}: {reserved} bytes for a budget of {budget}") }
+
+  for _ in 0..inputs {
+    if engine.send(1) is not :accepted { panic("{what}: an input was refused") }
+  }
 
   // No budget here has room for 20,000 checkpoints, so this fills the history and thins it.
   for target in [20_000, 7_000, 40_000, 0] {
@@ -47,6 +51,7 @@ fn main() {
       check("many pages", Cpu<1> { pages: 16 }, 1 << 18, budget)
       check("no pages", Cpu<1> { pages: 0 }, 0, budget)
       check("a large machine", Cpu<500> { pages: 4 }, 1024, budget)
+      check("many inputs", Cpu<1> { pages: 4 }, 1024, budget, inputs: budget / 20)
     }
   })
 }

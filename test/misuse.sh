@@ -72,3 +72,8 @@ expect 'error: not-public' '_ = memory.begin_period()'
 expect 'error: private-field' '' 'engine.memory.write(0, 2)'
 expect 'error: private-field' '' 'engine.machine.seen = 2'
 expect 'error: private-field' '' 'engine.position = 2'
+
+# Changing the recording.
+expect 'error: private-field' '' 'engine.present = 0'
+expect 'error: private-field' '' 'engine.recording.inputs.clear()'
+expect 'error: immutable' '' 'engine.inputs()[0].value = 2'

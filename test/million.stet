@@ -1,0 +1,78 @@
+// Records a million inputs in a hundred million positions, which takes a built program.
+import rewind { Engine, Machine, Memory }
+
+const input_count = 1_000_000
+const end = 100_000_000
+const last_total = 2_524_500_000
+
+// An instruction adds the gain to the total. An input becomes the gain, and is stored in byte 300.
+data Counter { total: Int = 0, gain: Int = 1 }
+
+Counter is Machine {
+  inline fn step(edit self, edit _memory: Memory) { @total += @gain }
+
+  fn take_sent_input(edit self, input: u64, edit memory: Memory) {
+    @gain = Int(input)
+    memory.write(300, u8(input))
+  }
+
+  fn is_halted(self) -> Bool { false }
+  fn call_depth(self) -> Int { 0 }
+  fn size_in_bytes(self) -> Size { 16 }
+}
+
+fn new_engine(interval: Size) -> Engine<Counter> {
+  Engine.new(Counter {}, List.filled(512, u8(0)), 17_000_000, interval, input_count)
+}
+
+fn send(edit engine: Engine<Counter>, value: u64) {
+  sent = engine.send(value)
+  if sent is not :accepted { panic("an input at {engine.position} was refused as {sent}") }
+}
+
+fn check(engine: Engine<Counter>, position: Size, total: Int) {
+  if engine.position != position or engine.machine.total != total {
+    panic("{engine.machine.total} at {engine.position} should be {total} at {position}")
+  }
+}
+
+// A round takes some 30 µs. If a move went through all the inputs, it would take milliseconds.
+fn time_short_moves(edit engine: Engine<Counter>) {
+  var quickest = 1s
+  for _ in 0..1000 {
+    start = Clock.monotonic()
+    engine.step_back()
+    _ = engine.run_back_to_breakpoint((_, _) => true)
+    engine.run(2)
+    quickest = min(quickest, Clock.monotonic() - start)
+  }
+
+  Console.print("three short moves at {engine.position}: {quickest}")
+  if quickest > 500us { panic("short moves are slow") }
+}
+
+fn main() {
+  var engine = new_engine(10_000)
+  for count in 0..input_count {
+    send(edit engine, u64(1 + count % 50))
+    engine.run(99)
+  }
+
+  check(engine, end, last_total)
+  time_short_moves(edit engine)
+  engine.go_to(end / 2)
+  check(engine, end / 2, 1_262_250_000)
+  time_short_moves(edit engine)
+  engine.go_to(0)
+  engine.go_to(end)
+  check(engine, end, last_total)
+
+  var other = new_engine(777)
+  for input in engine.inputs() {
+    other.go_to(input.position)
+    send(edit other, input.value)
+  }
+
+  other.go_to(end)
+  check(other, end, last_total)
+}
