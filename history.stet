@@ -1,11 +1,11 @@
-// The checkpoints from the start up to the present, and how they're thinned. Their pages are in the
-// Memory's undo log.
+// The checkpoints from the start up to the engine's position, and how they're thinned. Their pages
+// are in the Memory's undo log.
 
 part proofs/checkpoints
 
 import ./machine { Machine }
 import ./memory { Memory, are_marks, page_count }
-import ./plain { State, is_on_run, stays_in }
+import ./plain { Script, State, agree_before, depth_at, is_on_run, share_past, state_at, stays_in }
 
 // A density is in these fractions of 1, since a tight budget needs gaps far wider than their age.
 const density_unit = 4096
@@ -13,7 +13,7 @@ const density_unit = 4096
 type Checkpoint<M: Machine> {
   position: Size,
   machine: M,
-  // The lowest call depth from here up to the next checkpoint, or to the present if there's none.
+  // The lowest call depth from here up to the next checkpoint, or to the engine's position.
   lowest_depth: Int,
 }
 
@@ -65,17 +65,17 @@ internal fn History.positions(self) -> List<Size> {
 internal fn History.add(edit self, position: Size, machine: M, edit memory: Memory) {
   proved require @fits(memory) and @newest() < position
   claim @fits(memory) and @newest() == position
-  claim every start: State<M> {
-    if (old self).records(start, old memory)
-        and is_on_run(start, position, State { machine, bytes: memory.bytes }) {
-      @records(start, memory)
+  claim every script: Script<M> {
+    if (old self).records(script, old memory)
+        and is_on_run(script, position, State { machine, bytes: memory.bytes }) {
+      @records(script, memory)
     }
   }
 
-  claim every start: State<M> {
-    if (old self).knows_depths(start, position)
-        and is_on_run(start, position, State { machine, bytes: memory.bytes }) {
-      @knows_depths(start, position + 1)
+  claim every script: Script<M> {
+    if (old self).knows_depths(script, position)
+        and is_on_run(script, position, State { machine, bytes: memory.bytes }) {
+      @knows_depths(script, position + 1)
     }
   }
 
@@ -91,13 +91,13 @@ internal fn History.add(edit self, position: Size, machine: M, edit memory: Memo
 internal fn History.restore(edit self, target: Size, edit machine: M, edit memory: Memory) -> Size {
   proved require @fits(memory)
   claim @fits(memory) and memory.past[0] == (old memory.past)[0]
-  claim every start: State<M> {
-    if (old self).records(start, old memory) { @records(start, memory) }
+  claim every script: Script<M> {
+    if (old self).records(script, old memory) { @records(script, memory) }
   }
 
-  claim every start: State<M> {
-    if (old self).records(start, old memory) and (old self).knows_depths(start, 0) {
-      @knows_depths(start, result + 1)
+  claim every script: Script<M> {
+    if (old self).records(script, old memory) and (old self).knows_depths(script, 0) {
+      @knows_depths(script, result + 1)
     }
   }
 
@@ -129,16 +129,16 @@ internal fn History.note_depth(edit self, depth: Int) {
 internal fn History.end_of_last_gap_below(self, depth: Int, now: Size) -> Size? {
   proved require @newest() <= now
   claim (result else 0) <= now
-  claim every start: State<M> {
-    if @knows_depths(start, now) { stays_in(start, result else 0, now, depth) }
+  claim every script: Script<M> {
+    if @knows_depths(script, now) { stays_in(script, result else 0, now, depth) }
   }
 
   // The gaps join up, so a bound on each of the last few is a bound on them together.
-  prove every start: State<M> {
+  prove every script: Script<M> {
     every from in 0..@checkpoints.size {
-      if @knows_depths(start, now)
+      if @knows_depths(script, now)
           and every i in from..@checkpoints.size { @checkpoints[i].lowest_depth >= depth } {
-        stays_in(start, @checkpoints[from].position, now, depth)
+        stays_in(script, @checkpoints[from].position, now, depth)
       }
     }
   }
@@ -175,12 +175,12 @@ fn History.thin(edit self, now: Size, edit memory: Memory) {
   proved require @fits(memory)
   claim @fits(memory) and @newest() <= (old self).newest()
   claim memory.past[0] == (old memory.past)[0]
-  claim every start: State<M> {
-    if (old self).records(start, old memory) { @records(start, memory) }
+  claim every script: Script<M> {
+    if (old self).records(script, old memory) { @records(script, memory) }
   }
 
-  claim every start: State<M> {
-    if (old self).knows_depths(start, now) { @knows_depths(start, now) }
+  claim every script: Script<M> {
+    if (old self).knows_depths(script, now) { @knows_depths(script, now) }
   }
 
   claim @checkpoints.size < @capacity and memory.log_size <= page_limit(memory)
@@ -192,12 +192,12 @@ fn History.thin(edit self, now: Size, edit memory: Memory) {
   while density > 0 and @checkpoints.size > 1 and not @has_slack(memory) {
     invariant @fits(memory) and @newest() <= (old self).newest()
     invariant memory.past[0] == (old memory.past)[0]
-    invariant every start: State<M> {
-      if (old self).knows_depths(start, now) { @knows_depths(start, now) }
+    invariant every script: Script<M> {
+      if (old self).knows_depths(script, now) { @knows_depths(script, now) }
     }
 
-    invariant every start: State<M> {
-      if (old self).records(start, old memory) { @records(start, memory) }
+    invariant every script: Script<M> {
+      if (old self).records(script, old memory) { @records(script, memory) }
     }
 
     density = density * 3 / 4
@@ -218,18 +218,20 @@ fn History.drop_crowded(edit self, now: Size, density: Int) {
   }
 
   claim every at in 0..@checkpoints.size { @is_kept_from(at, old self) }
-  claim every start: State<M> {
-    if (old self).knows_depths(start, now) { @knows_depths(start, now) }
+  claim every script: Script<M> {
+    if (old self).knows_depths(script, now) { @knows_depths(script, now) }
   }
 
   var kept = 1
   for at in 1..@checkpoints.size {
-    invariant every start: State<M> {
-      if (old self).knows_depths(start, now) {
-        (every i in 0..kept - 1 { covers(@checkpoints[i], start, @checkpoints[i + 1].position) })
+    invariant every script: Script<M> {
+      if (old self).knows_depths(script, now) {
+        (every i in 0..kept - 1 {
+          covers(@checkpoints[i], script, @checkpoints[i + 1].position)
+        })
           and covers(
             @checkpoints[kept - 1],
-            start,
+            script,
             if at < @checkpoints.size { (old @checkpoints)[at].position } else { now },
           )
       }

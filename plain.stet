@@ -1,32 +1,39 @@
-// The plain run that the engine's claims compare it with. It steps forward from the start, and has
-// no checkpoints. Only proofs use it.
+// The plain run that the engine's claims compare it with. It steps forward from the start with the
+// recorded inputs, and has no checkpoints. Only proofs use it.
 
 import ./machine { Machine }
 import ./memory { Memory, page_count }
+import ./recording { Input, input_at }
 
 // The registers and memory at one position.
 pub data State<M: Machine> { machine: M, bytes: List<u8> }
 
-// The state after `position` instructions, or none if the machine halts or panics before then.
-pub spec fn state_at<M: Machine>(start: State<M>, position: Int) -> State<M>? {
-  if position <= 0 { return start }
-  next(try state_at(start, position - 1))
+// All that decides a run.
+pub data Script<M: Machine> { start: State<M>, inputs: List<Input> }
+
+// The state at `position`, or none if the machine halts or panics before then.
+pub spec fn state_at<M: Machine>(script: Script<M>, position: Int) -> State<M>? {
+  if position <= 0 { return script.start }
+  next(try state_at(script, position - 1), input_at(script.inputs, position - 1))
 }
 
-internal spec fn next<M: Machine>(state: State<M>) -> State<M>? {
+// A step takes the input if there is one, and otherwise runs an instruction.
+internal spec fn next<M: Machine>(state: State<M>, input: u64?) -> State<M>? {
   opaque
-  if stepped_plainly(state) returns some(after) { return after }
+  if stepped_plainly(state, input) returns some(after) { return after }
   none
 }
 
-// A step depends only on the registers and the bytes, and not on the log that's beside them. The
+// A step depends only on the registers, the bytes and the input, and not on the log. The
 // log is private, so a machine can't read it, but a proof can't use that as a reason.
 pub spec fn is_deterministic<M: Machine>() -> Bool {
   opaque
   every machine: M {
     every memory: Memory {
-      if stepped(machine, memory) returns some(after) {
-        identical(next(State { machine, bytes: memory.bytes }), after)
+      every input: u64? {
+        if stepped(machine, memory, input) returns some(after) {
+          identical(next(State { machine, bytes: memory.bytes }, input), after)
+        }
       }
     }
   }
@@ -38,20 +45,22 @@ pub spec fn only_writes<M: Machine>() -> Bool {
   opaque
   every machine: M {
     every memory: Memory {
-      if keeps_history(machine, memory) returns some(is_kept) { is_kept }
+      every input: u64? {
+        if keeps_history(machine, memory, input) returns some(is_kept) { is_kept }
+      }
     }
   }
 }
 
 // If the machine is deterministic, the plain run has this state at this position.
-pub spec fn is_on_run<M: Machine>(start: State<M>, position: Int, state: State<M>) -> Bool {
+pub spec fn is_on_run<M: Machine>(script: Script<M>, position: Int, state: State<M>) -> Bool {
   opaque
-  not is_deterministic<M>() or identical(state_at(start, position), state)
+  not is_deterministic<M>() or identical(state_at(script, position), state)
 }
 
 // If the machine is deterministic, the plain run gets this far.
-internal spec fn reaches<M: Machine>(start: State<M>, position: Int) -> Bool {
-  not is_deterministic<M>() or state_at(start, position) is not none
+internal spec fn reaches<M: Machine>(script: Script<M>, position: Int) -> Bool {
+  not is_deterministic<M>() or state_at(script, position) is not none
 }
 
 // A claim that called `is_halted` itself would say nothing wherever that may panic.
@@ -61,21 +70,21 @@ pub spec fn has_halted<M: Machine>(machine: M) -> Bool {
 }
 
 // The plain run's call depth at a position that it reaches.
-pub spec fn depth_at<M: Machine>(start: State<M>, position: Int) -> Int {
+pub spec fn depth_at<M: Machine>(script: Script<M>, position: Int) -> Int {
   opaque
-  state = state_at(start, position) else return 0
+  state = state_at(script, position) else return 0
   if state.machine.call_depth() returns depth { return depth }
   0
 }
 
 // If the machine is deterministic, its call depth is at least `depth` all through `from..end`.
-pub spec fn stays_in<M: Machine>(start: State<M>, from: Int, end: Int, depth: Int) -> Bool {
-  not is_deterministic<M>() or every at in from..end { depth_at(start, at) >= depth }
+pub spec fn stays_in<M: Machine>(script: Script<M>, from: Int, end: Int, depth: Int) -> Bool {
+  not is_deterministic<M>() or every at in from..end { depth_at(script, at) >= depth }
 }
 
 // A breakpoint's test gives this answer for the registers and bytes that the run has at `position`.
 pub spec fn answers<M: Machine>(
-  start: State<M>,
+  script: Script<M>,
   position: Int,
   is_hit: pure fn(M, Memory) -> Bool uses nothing,
   answer: Bool,
@@ -83,7 +92,7 @@ pub spec fn answers<M: Machine>(
   opaque
   any machine: M {
     any memory: Memory {
-      is_on_run(start, position, State { machine, bytes: memory.bytes })
+      is_on_run(script, position, State { machine, bytes: memory.bytes })
         and ask(is_hit, machine, memory) returns _
         and ask(is_hit, machine, memory) == answer
     }
@@ -98,89 +107,120 @@ fn ask<M: Machine>(
   is_hit(machine, memory)
 }
 
-// Runs one instruction on a copy of this memory, with its log.
-internal fn stepped<M: Machine>(take machine: M, memory: Memory) -> State<M>? {
+// Takes one step on a copy of this memory, with its log.
+internal fn stepped<M: Machine>(take machine: M, memory: Memory, input: u64?) -> State<M>? {
   if machine.is_halted() { return none }
   var scratch = memory.duplicate()
-  machine.step(edit scratch)
+  advance(edit machine, edit scratch, input)
   State { machine, bytes: scratch.bytes }
 }
 
-internal fn keeps_history<M: Machine>(take machine: M, memory: Memory) -> ProofOnly<Bool>? {
+fn advance<M: Machine>(edit machine: M, edit memory: Memory, input: u64?) {
+  match input {
+    some(value) => machine.take_sent_input(value, edit memory)
+    none => machine.step(edit memory)
+  }
+}
+
+internal fn keeps_history<M: Machine>(
+  take machine: M,
+  memory: Memory,
+  input: u64?,
+) -> ProofOnly<Bool>? {
   var scratch = memory.duplicate()
-  machine.step(edit scratch)
+  advance(edit machine, edit scratch, input)
   is_kept: ProofOnly<Bool> =
     proof_only(scratch.past == memory.past and scratch.capacity == memory.capacity)
   is_kept
 }
 
 // The same, on a new memory with an empty log.
-fn stepped_plainly<M: Machine>(state: State<M>) -> State<M>? {
-  stepped(state.machine, Memory.new(state.bytes, page_count(state.bytes.size)))
+fn stepped_plainly<M: Machine>(state: State<M>, input: u64?) -> State<M>? {
+  stepped(state.machine, Memory.new(state.bytes, page_count(state.bytes.size)), input)
 }
 
 internal proof fn step_stays_on_run<M: Machine>(
-  start: State<M>,
+  script: Script<M>,
   position: Int,
   machine: M,
   memory: Memory,
+  input: u64?,
 ) {
-  require position >= 0 and is_on_run(start, position, State { machine, bytes: memory.bytes })
-  claim if stepped(machine, memory) returns some(after) { is_on_run(start, position + 1, after) }
+  require position >= 0 and is_on_run(script, position, State { machine, bytes: memory.bytes })
+  require input == input_at(script.inputs, position)
+  claim if stepped(machine, memory, input) returns some(after) {
+    is_on_run(script, position + 1, after)
+  }
+}
+
+// Two scripts differ only in the inputs that are sent at `end` or later.
+internal spec fn agree_before<M: Machine>(one: Script<M>, other: Script<M>, end: Int) -> Bool {
+  identical(one.start, other.start)
+    and every at in 0..end { input_at(one.inputs, at) == input_at(other.inputs, at) }
+}
+
+// An input doesn't change what came before it.
+internal proof fn share_past<M: Machine>(one: Script<M>, other: Script<M>, position: Int) {
+  require agree_before(one, other, position)
+  decreases max(position, 0)
+  claim identical(state_at(one, position), state_at(other, position))
+  claim depth_at(one, position) == depth_at(other, position)
+
+  if position > 0 { share_past(one, other, position - 1) }
 }
 
 internal proof fn halt_ends_run<M: Machine>(
-  start: State<M>,
+  script: Script<M>,
   position: Int,
   state: State<M>,
   later: Int,
 ) {
-  require position >= 0 and is_on_run(start, position, state)
-  claim if is_deterministic<M>() { state_at(start, position) is not none }
+  require position >= 0 and is_on_run(script, position, state)
+  claim if is_deterministic<M>() { state_at(script, position) is not none }
   claim if is_deterministic<M>() and position < later and has_halted(state.machine) {
-    state_at(start, later) is none
+    state_at(script, later) is none
   }
 }
 
 internal proof fn answer_counts<M: Machine>(
-  start: State<M>,
+  script: Script<M>,
   position: Int,
   is_hit: pure fn(M, Memory) -> Bool uses nothing,
   machine: M,
   memory: Memory,
 ) {
-  require is_on_run(start, position, State { machine, bytes: memory.bytes })
+  require is_on_run(script, position, State { machine, bytes: memory.bytes })
   claim if ask(is_hit, machine, memory) returns some(answer) {
-    answers(start, position, is_hit, answer)
+    answers(script, position, is_hit, answer)
   }
 }
 
 // A replay needn't test for a halt, since the run got further before.
 internal proof fn replay_never_halts<M: Machine>(
-  start: State<M>,
+  script: Script<M>,
   position: Int,
   machine: M,
   memory: Memory,
   later: Int,
 ) {
   require 0 <= position < later
-    and is_on_run(start, position, State { machine, bytes: memory.bytes })
-  require reaches(start, later)
+    and is_on_run(script, position, State { machine, bytes: memory.bytes })
+  require reaches(script, later)
   claim not is_deterministic<M>() or (machine.is_halted() returns _ and not machine.is_halted())
 }
 
-internal proof fn depth_counts<M: Machine>(start: State<M>, position: Int, state: State<M>) {
-  require is_on_run(start, position, state)
+internal proof fn depth_counts<M: Machine>(script: Script<M>, position: Int, state: State<M>) {
+  require is_on_run(script, position, state)
   claim if is_deterministic<M>() and state.machine.call_depth() returns depth {
-    depth_at(start, position) == depth
+    depth_at(script, position) == depth
   }
 }
 
-internal proof fn reaches_earlier<M: Machine>(start: State<M>, earlier: Int, later: Int) {
-  claim if earlier <= later and reaches(start, later) { reaches(start, earlier) }
+internal proof fn reaches_earlier<M: Machine>(script: Script<M>, earlier: Int, later: Int) {
+  claim if earlier <= later and reaches(script, later) { reaches(script, earlier) }
 }
 
-internal proof fn step_keeps_history<M: Machine>(machine: M, memory: Memory) {
+internal proof fn step_keeps_history<M: Machine>(machine: M, memory: Memory, input: u64?) {
   require only_writes<M>()
-  claim if keeps_history(machine, memory) returns some(is_kept) { is_kept }
+  claim if keeps_history(machine, memory, input) returns some(is_kept) { is_kept }
 }

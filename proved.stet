@@ -41,7 +41,7 @@ pub fn run_back<M: Machine>(
   claim result or engine.position == 0
   claim if is_deterministic<M>() {
     every at in engine.position + Int(result)..old engine.position {
-      state_at(engine.start, at) is some(state) and not is_hit(state.machine, state.bytes)
+      state_at(engine.script, at) is some(state) and not is_hit(state.machine, state.bytes)
     }
   }
 
@@ -65,7 +65,7 @@ pub fn run_forward<M: Machine>(
   claim result or engine.position == old engine.position + limit or has_halted(engine.machine)
   claim if is_deterministic<M>() {
     every at in old engine.position + 1..engine.position + Int(not result) {
-      state_at(engine.start, at) is some(state) and not is_hit(state.machine, state.bytes)
+      state_at(engine.script, at) is some(state) and not is_hit(state.machine, state.bytes)
     }
   }
 
@@ -80,11 +80,11 @@ pub fn return_to_entry<M: Machine>(edit engine: Engine<M>) -> Bool {
 
   claim if is_deterministic<M>() and result {
     1 <= engine.position <= old engine.position
-      and depth_at(engine.start, engine.position - 1) < depth
+      and depth_at(engine.script, engine.position - 1) < depth
   }
 
   claim if is_deterministic<M>() { result or engine.position == 0 }
-  claim stays_in(engine.start, engine.position, old engine.position, depth)
+  claim stays_in(engine.script, engine.position, old engine.position, depth)
   claim terminates
 
   engine.run_back_to_entry() is :arrived
@@ -100,6 +100,10 @@ Adder is Machine {
     @at += 1
   }
 
+  fn take_sent_input(edit self, input: u64, edit memory: Memory) {
+    memory.write(@at, u8.wrap(input))
+  }
+
   fn is_halted(self) -> Bool { @at >= 1000 }
   fn call_depth(self) -> Int { 0 }
   fn size_in_bytes(self) -> Size { 16 }
@@ -110,17 +114,19 @@ pub proof fn a_machine_can_be_deterministic() {
 
   prove every machine: Adder {
     every memory: Memory {
-      if stepped(machine, memory) returns some(after) {
-        identical(next(State { machine, bytes: memory.bytes }), after)
+      every input: u64? {
+        if stepped(machine, memory, input) returns some(after) {
+          identical(next(State { machine, bytes: memory.bytes }, input), after)
+        }
       }
     }
   } by {
-    adder_ignores_log(machine, memory)
+    adder_ignores_log(machine, memory, input)
   }
 }
 
-proof fn adder_ignores_log(machine: Adder, memory: Memory) {
-  claim if stepped(machine, memory) returns some(after) {
-    identical(next(State { machine, bytes: memory.bytes }), after)
+proof fn adder_ignores_log(machine: Adder, memory: Memory, input: u64?) {
+  claim if stepped(machine, memory, input) returns some(after) {
+    identical(next(State { machine, bytes: memory.bytes }, input), after)
   }
 }

@@ -7,15 +7,15 @@
 pub module
 
 import ./budget as budgets
-import ./history { History }
+import ./history { History, keeps_past }
 import ./machine as machines
 import ./memory as memories
 import ./plain {
-  State, answer_counts, answers, depth_at, depth_counts, halt_ends_run, has_halted,
+  Script, State, answer_counts, answers, depth_at, depth_counts, halt_ends_run, has_halted,
   is_deterministic, is_on_run, reaches, reaches_earlier, replay_never_halts, state_at, only_writes,
-  step_keeps_history, stays_in, step_stays_on_run,
+  share_past, step_keeps_history, stays_in, step_stays_on_run,
 }
-import ./recording as recordings { Recording }
+import ./recording as recordings { Recording, input_at, none_is_due }
 
 pub trait Machine = machines.Machine
 pub type Memory = memories.Memory
@@ -52,19 +52,28 @@ pub unique type Engine<M: Machine> {
   history: History<M>,
   recording: Recording,
   // For proofs, what the engine was given.
-  internal readonly start: ProofOnly<State<M>>,
+  internal readonly script: ProofOnly<Script<M>>,
 }
   claim only_writes<M>() and @history.fits(@memory) and @history.newest() <= @position
 
   // However much has been thinned, position 0 has the registers and memory that the engine was
   // given.
-  claim identical(@history.state(0, @memory), @start)
-  claim if @position == 0 { identical(@state(), @start) }
-  claim every method { identical(@start, old @start) }
+  claim identical(@history.state(0, @memory), @script.start)
+  claim if @position == 0 { identical(@state(), @script.start) }
+  claim every method { identical(@script.start, old @script.start) }
+
+  // The plain run has the inputs that are listed. No move loses one, or changes its position.
+  claim @script.inputs == @recording.inputs
+  claim every method except [send, forget_future] { identical(@script, old @script) }
+  claim @recording.is_at(@position) and @recording.ends_by(@present)
+
+  // The present is the furthest position that has been reached.
+  claim @position <= @present
+  claim every pub method except [forget_future] { @present == max(old @present, @position) }
 
   // However it got to this position, it has the registers and memory that a plain run has there.
-  claim is_on_run(@start, @position, @state())
-  claim @history.records(@start, @memory) and @history.knows_depths(@start, @position + 1)
+  claim is_on_run(@script, @position, @state())
+  claim @history.records(@script, @memory) and @history.knows_depths(@script, @position + 1)
 
   // The room never changes, so what `new` claims of it always holds.
   claim every method { @room() == (old self).room() and @sizes == old @sizes }
@@ -92,8 +101,10 @@ pub fn Engine.new(
   max_inputs: Size = 0,
 ) -> Engine<M> fails BudgetTooSmall {
   claim if succeeds {
-    result.position == 0 and identical(result.start, State { machine, bytes: image })
+    result.position == 0 and identical(result.script.start, State { machine, bytes: image })
   }
+
+  claim if succeeds { result.present == 0 and result.inputs().is_empty() }
 
   // The room that's set aside fits the budget, with the machine and its memory at their full sizes.
   claim if succeeds {
@@ -111,7 +122,8 @@ pub fn Engine.new(
   claim fails == (budget < needed)
   claim if fails refusal { refusal.budget == budget and refusal.needed == needed }
 
-  start: ProofOnly<State<M>> = proof_only(State { machine, bytes: image })
+  script: ProofOnly<Script<M>> =
+    proof_only(Script { start: State { machine, bytes: image }, inputs: [] })
   sizes = budgets.Sizes { memory: image.size, machine: machine.size_in_bytes() }
   room = sizes.room_in(budget, max_inputs)
   Engine {
@@ -123,25 +135,54 @@ pub fn Engine.new(
     sizes,
     history: History.new(machine, room.checkpoints),
     recording: Recording.new(room.inputs),
-    start,
+    script,
   }
 }
 
 // Records an input and has the machine take it, which moves on by one position.
 pub fn Engine.send(edit self, value: u64) -> SendResult {
+  // It's refused just for these reasons, and gives the first that applies.
+  claim result
+    == if old @position < old @present {
+      SendResult.before_present
+    } else if has_halted(old @machine) {
+      SendResult.halted
+    } else if (old self).inputs().size >= (old self).room().inputs {
+      SendResult.full
+    } else {
+      SendResult.accepted
+    }
+
+  claim if result is not :accepted { identical(self, old self) }
+  claim if result is :accepted {
+    @inputs() == (old self).inputs() + [Input { position: old @position, value }]
+      and @position == old @position + 1
+  }
+
   if @position < @present { return :before_present }
   if @machine.is_halted() { return :halted }
   if @recording.is_full() { return :full }
   @recording.add(Input { position: @position, value })
+  @present += 1
+  @script = proof_only(Script { start: @script.start, inputs: @recording.inputs })
+  proof share_past(old @script, @script, @position)
+  proof keeps_past(@history, @memory, old @script, @script, @position)
   @step()
   :accepted
 }
 
 // Makes this position the present, and drops the inputs that were sent at it or later.
 pub fn Engine.forget_future(edit self) {
+  claim @inputs() == (old self).inputs().filter(input => input.position < old @position)
+  claim @position == old @position and @present == @position
+  claim identical(@state(), (old self).state()) and identical(@history, old @history)
+
   // Going back has already dropped the later checkpoints.
   @recording.forget_untaken()
   @present = @position
+  @script = proof_only(Script { start: @script.start, inputs: @recording.inputs })
+  proof share_past(old @script, @script, @position)
+  proof keeps_past(@history, @memory, old @script, @script, @position)
 }
 
 // Every recorded input, oldest first, including those that are ahead of the current position.
@@ -150,6 +191,7 @@ pub fn Engine.inputs(self) -> [Input] { @recording.inputs }
 // Runs one instruction, or takes the input that's recorded here. It returns false at a halt.
 pub fn Engine.step(edit self) -> ignorable Bool {
   claim @position == old @position + Int(result) and (result or has_halted(@machine))
+  claim result or has_halted(old @machine)
   claim terminates
 
   // With a closure of its own, this gets a loop that's built for one step, and beats `run(1)`.
@@ -173,19 +215,19 @@ pub fn Engine.go_to(edit self, target: Size) -> ignorable Stop {
   claim if result is :arrived { @position == target } else { @position < target }
 
   claim if is_deterministic<M>() {
-    (result is :arrived) == (state_at(@start, target) is not none)
+    (result is :arrived) == (state_at(@script, target) is not none)
   }
 
   claim if is_deterministic<M>() and target <= old @position { result is :arrived }
 
   // The start can always be reached.
-  claim if target == 0 { result is :arrived and identical(@state(), @start) }
+  claim if target == 0 { result is :arrived and identical(@state(), @script.start) }
 
-  proof halt_ends_run(@start, @position, @state(), target)
-  proof reaches_earlier(@start, target, @position)
+  proof halt_ends_run(@script, @position, @state(), target)
+  proof reaches_earlier(@script, target, @position)
   if target < @position { @restore(target) }
   stop = @run(target - @position)
-  proof halt_ends_run(@start, @position, @state(), target)
+  proof halt_ends_run(@script, @position, @state(), target)
   stop
 }
 
@@ -211,22 +253,24 @@ pub fn Engine.run_to_breakpoint(
   claim if result is :arrived { @position == old @position + limit }
   claim old @position <= @position <= old @position + limit and result is not :start
   claim if result is :halted { @position < old @position + limit and has_halted(@machine) }
+  claim if @position == old @position { identical(@machine, old @machine) }
 
   // It stops at the first hit.
   claim if result is :breakpoint {
-    @position > old @position and answers(@start, @position, is_hit, true)
+    @position > old @position and answers(@script, @position, is_hit, true)
   }
 
   claim every at in old @position + 1..@position + Int(result is not :breakpoint) {
-    answers(@start, at, is_hit, false)
+    answers(@script, at, is_hit, false)
   }
 
   var left = limit
   while left > 0 {
     decreases left
     invariant @position + left == old @position + limit
-    invariant identical(@start, old @start)
-    invariant every at in old @position + 1..@position + 1 { answers(@start, at, is_hit, false) }
+    invariant identical(@script, old @script) and @present == max(old @present, @position)
+    invariant if @position == old @position { identical(@machine, old @machine) }
+    invariant every at in old @position + 1..@position + 1 { answers(@script, at, is_hit, false) }
 
     start = @position
     due = @interval - start % @interval
@@ -250,12 +294,12 @@ pub fn Engine.run_back_to_breakpoint(
   claim result is :breakpoint | :start
   claim if result is :start { @position == 0 }
   claim if is_deterministic<M>() and result is :breakpoint {
-    @position < old @position and answers(@start, @position, is_hit, true)
+    @position < old @position and answers(@script, @position, is_hit, true)
   }
 
   claim if is_deterministic<M>() {
     every at in @position + Int(result is :breakpoint)..old @position {
-      answers(@start, at, is_hit, false)
+      answers(@script, at, is_hit, false)
     }
   }
 
@@ -270,18 +314,18 @@ pub fn Engine.run_back_to_breakpoint(
 //
 // It replays only the gap that has the call, however long ago that was.
 pub fn Engine.run_back_to_entry(edit self) -> ignorable Stop {
-  spec inside = depth_at(old @start, old @position)
+  spec inside = depth_at(old @script, old @position)
 
   // The function hasn't returned since, and the instruction before was outside it.
   claim if is_deterministic<M>() { result is :arrived | :start }
   claim if result is :start { @position == 0 }
   claim if is_deterministic<M>() and result is :arrived {
-    1 <= @position <= old @position and depth_at(@start, @position - 1) < inside
+    1 <= @position <= old @position and depth_at(@script, @position - 1) < inside
   }
 
-  claim stays_in(@start, @position, old @position, inside)
+  claim stays_in(@script, @position, old @position, inside)
 
-  proof depth_counts(@start, @position, @state())
+  proof depth_counts(@script, @position, @state())
   depth = @machine.call_depth()
   end = @history.end_of_last_gap_below(depth, @position) else {
     @go_to(0)
@@ -309,26 +353,31 @@ fn Engine.run_stretch(
   count: Size,
   is_hit: pure fn(M, Memory) -> Bool uses nothing,
 ) -> Stop {
+  proved require @recording.is_at(@position + count)
   claim old @position <= @position <= old @position + count
   claim if result is :arrived { @position == old @position + count }
   claim result is not :start
   claim if result is :halted { @position < old @position + count and has_halted(@machine) }
   claim if result is :breakpoint {
-    @position > old @position and answers(@start, @position, is_hit, true)
+    @position > old @position and answers(@script, @position, is_hit, true)
   }
 
   claim every at in old @position + 1..@position + Int(result is not :breakpoint) {
-    answers(@start, at, is_hit, false)
+    answers(@script, at, is_hit, false)
   }
 
-  claim @history.newest() == (old @history).newest()
+  claim @history.newest() == (old @history).newest() and @present == max(old @present, @position)
+  claim if @position == old @position { identical(@machine, old @machine) }
 
   var machine = @machine, done = 0, lowest_depth = machine.call_depth(), stop = Stop.arrived
   while done < count {
     invariant @memory.past == old @memory.past and @memory.capacity == old @memory.capacity
-    invariant stays_in(@start, @position + 1, @position + done + 1, lowest_depth)
-    invariant every at in @position + 1..@position + done + 1 { answers(@start, at, is_hit, false) }
-    invariant is_on_run(@start, @position + done, State { machine, bytes: @memory.bytes })
+    invariant stays_in(@script, @position + 1, @position + done + 1, lowest_depth)
+    invariant every at in @position + 1..@position + done + 1 {
+      answers(@script, at, is_hit, false)
+    }
+
+    invariant is_on_run(@script, @position + done, State { machine, bytes: @memory.bytes })
     invariant if done == 0 {
       identical(machine, @machine) and @memory.bytes == old @memory.bytes
     }
@@ -338,13 +387,14 @@ fn Engine.run_stretch(
       break
     }
 
-    proof step_stays_on_run(@start, @position + done, machine, @memory)
-    proof step_keeps_history(machine, @memory)
+    proof none_is_due(@recording, @position + done)
+    proof step_stays_on_run(@script, @position + done, machine, @memory, none)
+    proof step_keeps_history(machine, @memory, none)
     machine.step(edit @memory)
     done += 1
-    proof depth_counts(@start, @position + done, State { machine, bytes: @memory.bytes })
+    proof depth_counts(@script, @position + done, State { machine, bytes: @memory.bytes })
     lowest_depth = min(lowest_depth, machine.call_depth())
-    proof answer_counts(@start, @position + done, is_hit, machine, @memory)
+    proof answer_counts(@script, @position + done, is_hit, machine, @memory)
     if is_hit(machine, @memory) {
       stop = :breakpoint
       break
@@ -360,11 +410,26 @@ fn Engine.run_stretch(
 
 // Has the machine take the input that's recorded at this position.
 fn Engine.take_input(edit self, is_hit: pure fn(M, Memory) -> Bool uses nothing) -> Stop {
+  proved require not @recording.is_at(@position + 1)
+  claim @position == old @position + Int(result is not :halted) and result is not :start
+  claim if result is :halted {
+    has_halted(@machine) and identical(@machine, old @machine)
+  } else {
+    answers(@script, @position, is_hit, result is :breakpoint)
+  }
+
+  claim @history.newest() == (old @history).newest() and @present == max(old @present, @position)
+
   if @machine.is_halted() { return :halted }
-  @machine.take_sent_input(@recording.take_next(), edit @memory)
+  input = @recording.take_next()
+  proof step_stays_on_run(@script, @position, @machine, @memory, input)
+  proof step_keeps_history(@machine, @memory, input)
+  @machine.take_sent_input(input, edit @memory)
   @position += 1
   @present = max(@present, @position)
+  proof depth_counts(@script, @position, State { machine: @machine, bytes: @memory.bytes })
   @history.note_depth(@machine.call_depth())
+  proof answer_counts(@script, @position, is_hit, @machine, @memory)
   if is_hit(@machine, @memory) { :breakpoint } else { :arrived }
 }
 
@@ -378,17 +443,17 @@ fn Engine.restore(edit self, target: Size) {
 
 // `hit` is the last position in `from..end` where `is_hit` is true, or none if there isn't one.
 spec fn is_last_hit<M: Machine>(
-  start: State<M>,
+  script: Script<M>,
   hit: Int?,
   from: Int,
   end: Int,
   is_hit: pure fn(M, Memory) -> Bool uses nothing,
 ) -> Bool {
   match hit {
-    none => every at in from..end { answers(start, at, is_hit, false) }
+    none => every at in from..end { answers(script, at, is_hit, false) }
     some(last) => from <= last < end
-      and answers(start, last, is_hit, true)
-      and every at in last + 1..end { answers(start, at, is_hit, false) }
+      and answers(script, last, is_hit, true)
+      and every at in last + 1..end { answers(script, at, is_hit, false) }
   }
 }
 
@@ -399,14 +464,14 @@ fn Engine.find_last(
   end: Size,
   is_hit: pure fn(M, Memory) -> Bool uses nothing,
 ) -> Size? {
-  proved require reaches(@start, end)
-  claim is_last_hit(@start, result, 0, end, is_hit)
+  proved require reaches(@script, end)
+  claim is_last_hit(@script, result, 0, end, is_hit)
 
   var gap_end = end
   while gap_end > 0 {
     decreases gap_end
-    invariant gap_end <= end and identical(@start, old @start) and reaches(@start, gap_end)
-    invariant is_last_hit(@start, none, gap_end, end, is_hit)
+    invariant gap_end <= end and identical(@script, old @script) and reaches(@script, gap_end)
+    invariant is_last_hit(@script, none, gap_end, end, is_hit)
 
     if @find_last_in_gap(gap_end, is_hit) is some(hit) { return hit }
     gap_end = @position
@@ -423,25 +488,42 @@ fn Engine.find_last_in_gap(
   is_hit: pure fn(M, Memory) -> Bool uses nothing,
 ) -> Size? {
   require end > 0
-  proved require reaches(@start, end)
-  claim is_last_hit(@start, result, @position, end, is_hit)
+  proved require reaches(@script, end)
+  claim is_last_hit(@script, result, @position, end, is_hit)
 
   // An importer's build only uses short claims, and needs this one to see that the search ends.
   claim @position < end
 
   @restore(end - 1)
+  spec past = @memory.past
+  proof answer_counts(@script, @position, is_hit, @machine, @memory)
   var hit: Size? = if is_hit(@machine, @memory) { @position } else { none }
   var position = @position
   while position < end - 1 {
     decreases end - position
+    invariant @position <= position < end and @recording.is_at(position)
+    invariant @recording.inputs == @script.inputs and @recording.capacity == old @recording.capacity
+    invariant @memory.past == past and @memory.capacity == old @memory.capacity
+    invariant is_on_run(@script, position, State { machine: @machine, bytes: @memory.bytes })
+    invariant is_last_hit(@script, hit, @position, position + 1, is_hit)
 
     count = @recording.steps_until_next(position, end - 1 - position)
     if count > 0 {
-      hit = search_stretch(edit @machine, edit @memory, position, count, is_hit) else hit
+      prove every at in position..position + count { input_at(@script.inputs, at) is none } by {
+        none_is_due(@recording, at)
+      }
+
+      proof reaches_earlier(@script, position + count + 1, end)
+      hit = search_stretch(edit @machine, edit @memory, position, count, is_hit, @script) else hit
       position += count
     } else {
-      @machine.take_sent_input(@recording.take_next(), edit @memory)
+      input = @recording.take_next()
+      proof replay_never_halts(@script, position, @machine, @memory, end)
+      proof step_stays_on_run(@script, position, @machine, @memory, input)
+      proof step_keeps_history(@machine, @memory, input)
+      @machine.take_sent_input(input, edit @memory)
       position += 1
+      proof answer_counts(@script, position, is_hit, @machine, @memory)
       if is_hit(@machine, @memory) { hit = position }
     }
   }
@@ -460,10 +542,26 @@ fn search_stretch<M: Machine>(
   from: Size,
   count: Size,
   is_hit: pure fn(M, Memory) -> Bool uses nothing,
+  script: ProofOnly<Script<M>>,
 ) -> Size? {
+  proved require only_writes<M>() and reaches(script, from + count + 1)
+  proved require is_on_run(script, from, State { machine, bytes: memory.bytes })
+  proved require every at in from..from + count { input_at(script.inputs, at) is none }
+  claim memory.past == old memory.past and memory.capacity == old memory.capacity
+  claim is_on_run(script, from + count, State { machine, bytes: memory.bytes })
+  claim is_last_hit(script, result, from + 1, from + count + 1, is_hit)
+
   var hit: Size? = none
   for position in from + 1..from + count + 1 {
+    invariant memory.past == old memory.past and memory.capacity == old memory.capacity
+    invariant is_on_run(script, position - 1, State { machine, bytes: memory.bytes })
+    invariant is_last_hit(script, hit, from + 1, position, is_hit)
+
+    proof replay_never_halts(script, position - 1, machine, memory, from + count + 1)
+    proof step_stays_on_run(script, position - 1, machine, memory, none)
+    proof step_keeps_history(machine, memory, none)
     machine.step(edit memory)
+    proof answer_counts(script, position, is_hit, machine, memory)
     if is_hit(machine, memory) { hit = position }
   }
 

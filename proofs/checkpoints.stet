@@ -18,26 +18,26 @@ internal spec fn History.state(self, at: Int, memory: Memory) -> State<M> {
   State { machine: @checkpoints[at].machine, bytes: memory.past.get(@marks[at]) else [] }
 }
 
-// Each checkpoint has the state that the run from `start` has at its position.
-internal spec fn History.records(self, start: State<M>, memory: Memory) -> Bool {
+// Each checkpoint has the state that the run of `script` has at its position.
+internal spec fn History.records(self, script: Script<M>, memory: Memory) -> Bool {
   every at in 0..@checkpoints.size {
-    is_on_run(start, @checkpoints[at].position, @state(at, memory))
+    is_on_run(script, @checkpoints[at].position, @state(at, memory))
   }
 }
 
 // No gap of the run before `end` has a call depth below the one that's noted for it.
-internal spec fn History.knows_depths(self, start: State<M>, end: Int) -> Bool {
+internal spec fn History.knows_depths(self, script: Script<M>, end: Int) -> Bool {
   every at in 0..@checkpoints.size {
     covers(
       @checkpoints[at],
-      start,
+      script,
       if at + 1 < @checkpoints.size { @checkpoints[at + 1].position } else { end },
     )
   }
 }
 
-spec fn covers<M: Machine>(checkpoint: Checkpoint<M>, start: State<M>, end: Int) -> Bool {
-  stays_in(start, checkpoint.position, end, checkpoint.lowest_depth)
+spec fn covers<M: Machine>(checkpoint: Checkpoint<M>, script: Script<M>, end: Int) -> Bool {
+  stays_in(script, checkpoint.position, end, checkpoint.lowest_depth)
 }
 
 // This checkpoint is one that the history `was` had, with the same registers and mark.
@@ -48,5 +48,24 @@ spec fn History.is_kept_from(self, at: Int, was: History<M>) -> Bool {
     @checkpoints[at].position == was.checkpoints[from].position
       and identical(@checkpoints[at].machine, was.checkpoints[from].machine)
       and @marks[at] == was.marks[from]
+  }
+}
+
+// The checkpoints stay right when the inputs change at `now` or later.
+internal proof fn keeps_past<M: Machine>(
+  history: History<M>,
+  memory: Memory,
+  was: Script<M>,
+  script: Script<M>,
+  now: Int,
+) {
+  require history.newest() <= now and agree_before(was, script, now)
+  require history.records(was, memory) and history.knows_depths(was, now + 1)
+  claim history.records(script, memory) and history.knows_depths(script, now + 1)
+
+  prove every at in 0..now + 1 {
+    identical(state_at(was, at), state_at(script, at)) and depth_at(was, at) == depth_at(script, at)
+  } by {
+    share_past(was, script, at)
   }
 }
