@@ -1,8 +1,11 @@
 // The rules of SPEC.md that take several calls. Nothing calls these, so they and the engine's
 // methods are proved here for any machine, and not only for the ones in this folder.
 
-import ./plain { State, depth_at, has_halted, is_deterministic, next, state_at, stays_in, stepped }
-import ./rewind { Engine, Machine, Memory }
+import ./plain {
+  State, depth_at, has_halted, is_deterministic, is_on_run, next, share_past, state_at, stays_in,
+  stepped,
+}
+import ./rewind { Engine, Input, Machine, Memory }
 
 // Going back and then forward again gives exactly the same registers and memory.
 pub fn go_and_come_back<M: Machine>(edit engine: Engine<M>, target: Size) {
@@ -17,6 +20,49 @@ pub fn go_and_come_back<M: Machine>(edit engine: Engine<M>, target: Size) {
   position = engine.position
   engine.go_to(target)
   engine.go_to(position)
+}
+
+// An input that was accepted isn't lost, moved or taken twice. After a move to anywhere, it's still
+// listed where it was sent, and the next position has the state that taking it once gives.
+pub fn send_and_replay<M: Machine>(edit engine: Engine<M>, value: u64, target: Size) -> Bool {
+  spec before = State { machine: old engine.machine, bytes: old engine.memory.bytes }
+
+  claim if result {
+    engine.inputs() == (old engine).inputs() + [Input { position: old engine.position, value }]
+  }
+
+  claim if is_deterministic<M>() and result {
+    identical(next(before, value), State { machine: engine.machine, bytes: engine.memory.bytes })
+  }
+
+  claim terminates
+
+  if engine.send(value) is not :accepted { return false }
+  go_and_come_back(edit engine, target)
+  true
+}
+
+// Trying something else leaves the past as it was.
+pub fn try_another_and_go_back<M: Machine>(edit engine: Engine<M>, value: u64, target: Size) {
+  require target <= engine.position
+  claim is_on_run(old engine.script, target, State {
+    machine: engine.machine,
+    bytes: engine.memory.bytes,
+  })
+
+  claim terminates
+
+  engine.forget_future()
+  _ = engine.send(value)
+  proof share_past(old engine.script, engine.script, target)
+  engine.go_to(target)
+}
+
+// The list of inputs is all that a bug report needs, whatever each engine's budget and interval.
+pub proof fn same_inputs_give_same_run<M: Machine>(one: Engine<M>, other: Engine<M>) {
+  require is_deterministic<M>() and identical(one.script.start, other.script.start)
+  require one.inputs() == other.inputs() and one.position == other.position
+  claim identical(one.machine, other.machine) and one.memory.bytes == other.memory.bytes
 }
 
 // Thinning never makes the start unreachable, whatever the budget and the length of the run.
