@@ -1,5 +1,5 @@
 # rewind
-A back button for your emulator. It wraps a deterministic machine, saves the memory pages that change between checkpoints, and reaches any earlier instruction by restoring a checkpoint and running forward. Recent checkpoints stay dense, and old ones are merged to fit a memory budget.
+A back button for your emulator. It wraps a deterministic machine, saves the memory pages that change between checkpoints, and reaches any earlier instruction by restoring a checkpoint and running forward. Recent checkpoints stay dense, and old ones are merged to fit a memory budget. Keys and other inputs are recorded, and replayed at the same positions.
 
 Add it to a Stet program with `stet add PATH/TO/THIS/FOLDER you/rewind`. Then tell it how your machine steps:
 
@@ -37,26 +37,83 @@ fn main() {
 demo/ has a processor with calls and a stack, and a session that tracks down a buffer overrun in it. Build that with `stet build demo/main.stet -o tmp/demo`.
 
 ## Calls
-A *position* is a number of instructions since the start. Read the state from `engine.position`, `engine.machine` and `engine.memory.bytes`.
+A *position* is a number of instructions and inputs since the start. Read the state from `engine.position`, `engine.machine` and `engine.memory.bytes`. `engine.present` is the furthest position that you've reached, and a move forward may run on past it.
 
 | Call | What it does |
 |-|-|
-| `Engine.new(machine, image, budget, interval = 10_000)` | Wraps a machine whose memory starts as `image`. It fails with `BudgetTooSmall`, which says how much is needed. |
-| `step()`, `step_back()` | Moves by one instruction, or returns false at a halt or the start. |
+| `Engine.new(machine, image, budget, interval = 10_000, max_inputs = 0)` | Wraps a machine whose memory starts as `image`, with room for `max_inputs` inputs. It fails with `BudgetTooSmall`, which says how much is needed. |
+| `step()`, `step_back()` | Moves by one instruction or input, or returns false at a halt or the start. |
 | `run(count)`, `go_to(position)` | Returns `:arrived`, or `:halted` if the machine halted first. |
 | `run_to_breakpoint(limit, is_hit)` | Runs to the next hit, and returns `:breakpoint`. Otherwise it's like `run(limit)`. |
 | `run_back_to_breakpoint(is_hit)` | Goes to the most recent hit, and returns `:breakpoint`. With none, it goes to the start and returns `:start`. |
 | `run_back_to_entry()` | Goes to just after the call that entered this function, and returns `:arrived`. With no such call, it goes to the start and returns `:start`. |
+| `send(value)` | Records any u64, has the machine take it, and returns `:accepted`. Otherwise it changes nothing, and returns the first that applies of `:before_present`, `:halted` and `:full`. |
+| `forget_future()` | Makes this position the present, drops the inputs that were sent at it or later, and frees their room. |
+| `inputs()` | Returns every `Input { position, value }`, oldest first, including those ahead of you. |
 | `checkpoints()`, `history_size()` | Returns the checkpoints' positions, or how many bytes of the budget are in use. |
 
 A breakpoint is any test of the registers and memory, such as `(cpu, _) => addresses.has(cpu.pc)`. The position that you're at doesn't count as a hit.
 
-Your machine reads `memory.bytes`, and stores with `memory.write(address, byte)` or `memory.write_bytes(address, word.le_bytes())`. An address outside memory panics, so test it first if your machine should fault. The machine's own type is copied into each checkpoint, so it can't hold a List. Keep large state, such as video RAM, in the memory. Input has to be in the machine or its image from the start.
+Your machine reads `memory.bytes`, and stores with `memory.write(address, byte)` or `memory.write_bytes(address, word.le_bytes())`. An address outside memory panics, so test it first if your machine should fault. The machine's own type is copied into each checkpoint, so it can't hold a List. Keep large state, such as video RAM, in the memory.
+
+## Input
+Make room for inputs, and say how your machine takes one. This sends keys between frames, goes back, and tries a different key:
+
+```stet
+import bytes
+import you/rewind { Engine, Machine, Memory }
+
+const frame = 1000  // Instructions.
+
+// A key sets the car's speed.
+data Car { distance: Int = 0, speed: Int = 0 }
+
+Car is Machine {
+  inline fn step(edit self, edit _memory: Memory) { @distance += @speed }
+  fn take_sent_input(edit self, key: u64, edit _memory: Memory) { @speed = Int(key) }
+  fn is_halted(self) -> Bool { false }
+  fn call_depth(self) -> Int { 0 }
+  fn size_in_bytes(self) -> Size { bytes.memory_size(self) else panic("a Car can be measured") }
+}
+
+fn play(edit engine: Engine<Car>, keys: [u64]) {
+  for key in keys {
+    sent = engine.send(key)
+    if sent is not :accepted { Log.line("key {key} was refused: {sent}") }
+    engine.run(frame)
+  }
+}
+
+fn main() {
+  var engine = Engine.new(Car {}, List.filled(256, u8(0)), budget: 1 << 20, max_inputs: 10_000)
+  play(edit engine, [1, 2, 9])
+  Console.print("{engine.machine.distance}")  // 12000
+
+  // Go back, and watch the same keys do the same thing.
+  engine.go_to(0)
+  engine.go_to(engine.present)
+  Console.print("{engine.machine.distance}")  // 12000
+
+  // Go to just before the third key, and try another.
+  engine.go_to(engine.inputs()[2].position)
+  engine.forget_future()
+  play(edit engine, [3])
+  Console.print("{engine.machine.distance}")  // 6000
+}
+```
+
+**An input takes one position, as an instruction does.** Sending one at position 7 runs no instruction and leaves you at 8, and a step back undoes it. Breakpoints see the states on both sides. It may write to memory or halt the machine, and one that raises the call depth is a call. A machine with no `take_sent_input` ignores its inputs, though they're still recorded.
+
+Going back keeps every input, and any move that passes its position has the machine take it there again. Only `forget_future` drops one.
+
+A bug report can carry `inputs()`. To repeat the run, make an engine with the same machine and image, room for the inputs, and any budget and interval. Then call `go_to(input.position)` and `send(input.value)` for each.
 
 ## Budget and speed
-The budget is reserved at once, and covers everything but the live machine and its memory. The allocator may round that up by some 11 KB, which history never uses. The budget has to be about 2.2 times the memory's size, and **it takes 16 times or more to keep moves back quick.** It relies on your `size_in_bytes`.
+The budget is reserved at once, and covers everything but the live machine and its memory. **A budget that the system can't reserve ends the program when the engine is made,** so don't pass a huge one to mean "no limit". The allocator may round it up by some 11 KB, which history never uses. It relies on your `size_in_bytes`.
 
-A move back replays from the last checkpoint that isn't after its target. At any budget, that's less than one interval if it doesn't go past the newest checkpoint. Beyond that, it depends on the budget, and grows slowly with the length of the run. Here is the most that a move was measured to replay after a straight run, as a multiple of its distance, for a machine that rewrites all its memory in every interval. If you went back and forth on the way, allow twice as much. The distance is counted from the furthest position that you've reached, plus one interval.
+The room for inputs comes out of the budget first, at 16 bytes each. In the rest of this section, "the budget" is what's left. That has to be about 2.2 times the memory's size, and **it takes 16 times or more to keep moves back quick.**
+
+A move back replays from the last checkpoint that isn't after its target. At any budget, that's less than one interval if it doesn't go past the newest checkpoint. Beyond that, it depends on the budget, and grows slowly with the length of the run. Here is the most that a move was measured to replay after a straight run, as a multiple of its distance, for a machine that rewrites all its memory in every interval. If you went back and forth on the way, allow twice as much. The distance is counted from the furthest position that you've reached, even if you've since forgotten it, plus one interval.
 
 | Budget, in memory sizes | After 20,000 intervals | After a million |
 |-|-|-|
@@ -70,7 +127,7 @@ For these budgets, round the memory's size up to whole pages of 256 bytes, and c
 
 A smaller budget still gives the right answers, but slowly. At 8 times the memory's size, a move can replay hundreds of times its distance. At 4 times or less, there may be room for little more than the start and the newest checkpoint, and then **each move past that checkpoint can replay the whole run.**
 
-Going back drops the later checkpoints, so going forward again runs every instruction.
+Going back drops the later checkpoints, so going forward again runs every instruction. A move back finds its place among the inputs by a binary search, so it stays quick with a million of them.
 
 These are from bench/, with 1 MiB of memory, a 64 MiB budget and 200 million instructions, of which one in eight is a store. With no engine, an instruction takes 1.4 ns.
 
@@ -83,27 +140,33 @@ These are from bench/, with 1 MiB of memory, a 64 MiB budget and 200 million ins
 To repeat that, run `stet build bench/main.stet -o tmp/bench && tmp/bench 1024 65536 200000000`.
 
 ## What's proved, and what's tested
-The claims compare the engine with a plain run, which steps forward from the start and has no checkpoints (plain.stet). proved.stet states the main rules.
+The claims compare the engine with a plain run, which steps forward from the start with the inputs that `inputs()` lists, and has no checkpoints (plain.stet). proved.stet states the main rules.
 
-**Proved,** for any budget and interval, and after any moves:
+**Proved,** for any budget and interval, and after any moves, sending and forgetting:
 - The registers and memory are the plain run's at that position. So going back and then forward again gives exactly the same ones.
 - `go_to` and `step_back` end where you asked. `go_to` only falls short if the plain run halts first.
 - `go_to(0)` gives the registers and memory that the engine was made with, however much has been thinned.
 - Running backward stops at the most recent breakpoint hit, and goes to the start only if there's none. Running forward stops at the first.
 - `run_back_to_entry` goes to just after the last position whose call depth was lower, and goes to the start if there's none.
-- The room that's set aside for pages and checkpoints adds up to no more than the budget, at the size that's charged for each. Neither ever outgrows its room.
-- A budget is refused only if it's less than the charge for two checkpoints and two copies of each page, and the refusal names the smallest that's accepted.
-- Every move ends, if your machine's methods and your breakpoints do.
+- An input that's accepted is added to the list at the current position, and the machine takes it once. No move changes the list, however much is thinned.
+- An input is refused for just the three reasons above, in that order, and a refusal changes nothing.
+- `forget_future` drops just the inputs at this position or later. It leaves the registers, the memory and the checkpoints alone, and a different input after it leaves the earlier positions as they were.
+- The present is the furthest position that you've reached since you last forgot the future.
+- Two engines with the same start and the same list have the same registers and memory at the same position.
+- The room that's set aside for pages, checkpoints and inputs adds up to no more than the budget, at the size that's charged for each. None of them ever outgrows its room.
+- A budget is refused only if it's less than the charge for two checkpoints, two copies of each page and 16 bytes an input, and the refusal names the smallest that's accepted.
+- Every move and every `send` ends, if your machine's methods and your breakpoints do.
 - A write inside memory changes just the bytes that it names, and never panics.
 
 **Where the proofs stop**
-- They cover calls that return. That a move never panics is only tested.
-- They take it that a machine changes its memory only by the two writes, and that its step and your breakpoints depend only on the registers and `memory.bytes`. The compiler is what holds you to that: the rest of a Memory is private and can't be measured, and neither can use the clock, files or any other port. That's only tested, by test/misuse.sh.
+- They cover calls that return. That a move, `send` or `forget_future` never panics is only tested.
+- They take it that a machine changes its memory only by the two writes, and that its methods and your breakpoints depend only on the registers, `memory.bytes` and the input that's being taken. The compiler is what holds you to that: the rest of a Memory is private and can't be measured, and neither can use the clock, files or any other port. That's only tested, by test/misuse.sh.
 - The moves are proved for any such machine. `Engine.new` is proved for the machines in this folder.
 
 **Only tested**
 - The sizes that are charged are the real ones, and `history_size()` adds them up. test/heap.stet measures the heap of a built program, and checks that it's within 16 KiB of the budget or under it, and never grows. Nothing checks your `size_in_bytes`.
 - A move replays only from the checkpoint before its target, and `run_back_to_entry` only the gap that has the call. The tests count the instructions that really run.
+- A short move is quick with a million inputs. test/million.stet times it.
 - The table of how much a move back replays, for a machine that rewrites all its memory, on a straight run, a walk back from its end, and zigzags. The column for a million intervals is tested with one size of machine, and no zigzags.
 
-The tests also compare generated moves with a whole copy of every state, down to the smallest budget.
+The tests also compare generated moves and inputs with a whole copy of every state, down to the smallest budget.

@@ -24,8 +24,8 @@ internal spec fn next<M: Machine>(state: State<M>, input: u64?) -> State<M>? {
   none
 }
 
-// A step depends only on the registers, the bytes and the input, and not on the log. The
-// log is private, so a machine can't read it, but a proof can't use that as a reason.
+// A step depends only on the registers, the bytes and the input, and not on the log. The log is
+// private, so a machine can't read it, but a proof can't use that as a reason.
 pub spec fn is_deterministic<M: Machine>() -> Bool {
   opaque
   every machine: M {

@@ -1,5 +1,5 @@
 #!/bin/sh
-# Does what a new user does: adds the package to a program, and releases README.md's example.
+# Does what a new user does: adds the package to a program, and releases README.md's examples.
 set -eu
 package=$PWD
 work=$(mktemp -d)
@@ -16,7 +16,16 @@ quietly() {
 quietly stet new "$work/app" tool empty
 cd "$work/app"
 quietly stet add "$package" you/rewind
-sed -n '/^```stet$/,/^```$/p' "$package/README.md" | grep -v '^```' >src/main.stet
-quietly stet release
-out/main >"$work/printed"
-printf '999999\n972006\n' | diff - "$work/printed"
+
+# Releases example number $1, which has to print the other arguments, each on a line.
+example() {
+  awk -v wanted="$1" '/^```/ { inside = /stet/ && ++seen == wanted; next } inside' \
+    "$package/README.md" >src/main.stet
+  shift
+  quietly stet release
+  out/main >"$work/printed"
+  printf '%s\n' "$@" | diff - "$work/printed"
+}
+
+example 1 999999 972006
+example 2 12000 12000 6000

@@ -9,7 +9,8 @@ stet new "$work/app" tool empty
 cd "$work/app"
 stet add "$package" you/rewind
 
-# Runs a program that has the line $1 in its machine's step, and the line $2 in its main.
+# Runs a program that has the line $1 in its machine's step, $2 in its main, and $3 where the
+# machine takes an input.
 run() {
   cat >src/main.stet <<END
 import bytes
@@ -21,6 +22,11 @@ Cpu is Machine {
   fn step(edit self, edit memory: Memory) {
     memory.write(0, 1)
     $1
+  }
+
+  fn take_sent_input(edit self, input: u64, edit memory: Memory) {
+    memory.write(0, u8.wrap(input))
+    $3
   }
 
   fn is_halted(self) -> Bool { false }
@@ -41,10 +47,10 @@ END
 }
 
 expect() {
-  printed=$(run "$2" "${3:-}") || true
+  printed=$(run "$2" "${3:-}" "${4:-}") || true
   case $printed in
     *"$1"*) ;;
-    *) echo "'$2${3:-}' should give '$1', but gave: $printed" && exit 1 ;;
+    *) echo "'$2${3:-}${4:-}' should give '$1', but gave: $printed" && exit 1 ;;
   esac
 }
 
@@ -55,6 +61,7 @@ expect 'error: private-field' '@seen = memory.log_size'
 expect 'error: private-field' '@seen = memory.capacity'
 expect 'error: not-printable' '@seen = "{memory}".size'
 expect 'error: effect-not-allowed' '@seen = Clock.now().ms()'
+expect 'error: effect-not-allowed' '' '' '@seen = Clock.now().ms()'
 expect 'error: effect-not-allowed' '' '_ = engine.run_back_to_breakpoint((_, _) => Clock.now().ms() > 0)'
 expect 'error: effect-not-allowed' '' '_ = engine.run_to_breakpoint(1, (_, _) => Clock.now().ms() > 0)'
 expect 'seen: -1' '@seen = bytes.memory_size(memory) else -1'
