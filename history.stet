@@ -10,32 +10,28 @@ import ./plain { Script, State, agree_before, depth_at, is_on_run, share_past, s
 // A density is in these fractions of 1, since a tight budget needs gaps far wider than their age.
 const density_unit = 4096
 
-type Checkpoint<M: Machine> {
+type Checkpoint {
   position: Size,
-  machine: M,
   // The lowest call depth from here up to the next checkpoint, or to the engine's position.
   lowest_depth: Int,
 }
 
-fn Checkpoint.new(position: Size, machine: M) -> Checkpoint<M> {
-  Checkpoint { position, machine, lowest_depth: machine.call_depth() }
-}
-
 // The checkpoints are in order of position, and the first is the start.
 internal type History<M: Machine> {
-  checkpoints: List<Checkpoint<M>>,
+  checkpoints: List<Checkpoint>,
+  // Each checkpoint's registers. Inside a Checkpoint, they could be padded beyond what's charged.
+  machines: List<M>,
   // Where each checkpoint's pages begin in the undo log. They end where the next one's begin.
   marks: List<Size>,
   // The most checkpoints that the budget has room for.
   internal readonly capacity: Size,
 }
-  claim 1 <= @checkpoints.size <= @capacity and @capacity >= 2 and @marks.size == @checkpoints.size
+  claim 1 <= @checkpoints.size <= @capacity and @capacity >= 2
+  claim @machines.size == @checkpoints.size and @marks.size == @checkpoints.size
 
   // The start is never dropped or replaced.
   claim @checkpoints[0].position == 0 and @marks[0] == 0
-  claim every method {
-    identical(@checkpoints[0].machine, (old @checkpoints)[0].machine)
-  }
+  claim every method { identical(@machines[0], (old @machines)[0]) }
   claim every method { @capacity == old @capacity }
 
   claim every later in 0..@checkpoints.size {
@@ -44,15 +40,17 @@ internal type History<M: Machine> {
 
 internal fn History.new(machine: M, capacity: Size) -> History<M> {
   require capacity >= 2
-  claim result.capacity == capacity and identical(result.checkpoints[0].machine, machine)
+  claim result.capacity == capacity and identical(result.machines[0], machine)
   claim result.checkpoints.size == 1 and result.checkpoints[0].lowest_depth == machine.call_depth()
 
-  var checkpoints = List<Checkpoint<M>>(), marks = List<Size>()
+  var checkpoints = List<Checkpoint>(), machines = List<M>(), marks = List<Size>()
   checkpoints.reserve_exact(capacity)
+  machines.reserve_exact(capacity)
   marks.reserve_exact(capacity)
-  checkpoints.push(Checkpoint.new(0, machine))
+  checkpoints.push(Checkpoint { position: 0, lowest_depth: machine.call_depth() })
+  machines.push(machine)
   marks.push(0)
-  History { checkpoints, marks, capacity }
+  History { checkpoints, machines, marks, capacity }
 }
 
 internal fn History.size(self) -> Size { @checkpoints.size }
@@ -82,7 +80,8 @@ internal fn History.add(edit self, position: Size, machine: M, edit memory: Memo
   claim memory.bytes == old memory.bytes and memory.past[0] == (old memory.past)[0]
 
   if not @has_room(memory) { @thin(position, edit memory) }
-  @checkpoints.push(Checkpoint.new(position, machine))
+  @checkpoints.push(Checkpoint { position, lowest_depth: machine.call_depth() })
+  @machines.push(machine)
   @marks.push(memory.begin_period())
 }
 
@@ -105,15 +104,16 @@ internal fn History.restore(edit self, target: Size, edit machine: M, edit memor
   claim result <= target
   claim @checkpoints.last() is some(last)
     and result == last.position
-    and identical(machine, last.machine)
+    and identical(machine, @machines[@machines.size - 1])
   claim @checkpoints.size == (old @checkpoints).size
     or (old @checkpoints)[@checkpoints.size].position > target
 
   count = @checkpoints.partition_point(checkpoint => checkpoint.position <= target)
   @checkpoints.truncate(count)
+  @machines.truncate(count)
   @marks.truncate(count)
   edit checkpoint = @checkpoints[count - 1]
-  machine = checkpoint.machine
+  machine = @machines[count - 1]
   checkpoint.lowest_depth = machine.call_depth()
   memory.undo_to(@marks[count - 1])
   checkpoint.position
@@ -147,7 +147,7 @@ internal fn History.end_of_last_gap_below(self, depth: Int, now: Size) -> Size? 
   gap_end(@checkpoints, at, now)
 }
 
-fn gap_end<M: Machine>(checkpoints: [Checkpoint<M>], at: Size, now: Size) -> Size {
+fn gap_end(checkpoints: [Checkpoint], at: Size, now: Size) -> Size {
   checkpoints.get(at + 1)?.position else now
 }
 
@@ -240,7 +240,9 @@ fn History.drop_crowded(edit self, now: Size, density: Int) {
     invariant every i in 0..kept { @is_kept_from(i, old self) }
     invariant 1 <= kept <= at and (kept < at or @marks == old @marks)
     invariant every i in at..@checkpoints.size {
-      identical(@checkpoints[i], (old @checkpoints)[i]) and @marks[i] == (old @marks)[i]
+      identical(@checkpoints[i], (old @checkpoints)[i])
+        and identical(@machines[i], (old @machines)[i])
+        and @marks[i] == (old @marks)[i]
     }
 
     invariant every later in 0..kept {
@@ -256,11 +258,13 @@ fn History.drop_crowded(edit self, now: Size, density: Int) {
     }
 
     @checkpoints[kept] = @checkpoints[at]
+    @machines[kept] = @machines[at]
     @marks[kept] = @marks[at]
     kept += 1
   }
 
   @checkpoints.truncate(kept)
+  @machines.truncate(kept)
   @marks.truncate(kept)
 }
 

@@ -15,7 +15,7 @@ internal spec fn History.fits(self, memory: Memory) -> Bool {
 internal spec fn History.state(self, at: Int, memory: Memory) -> State<M> {
   require 0 <= at < @checkpoints.size
 
-  State { machine: @checkpoints[at].machine, bytes: memory.past.get(@marks[at]) else [] }
+  State { machine: @machines[at], bytes: memory.past.get(@marks[at]) else [] }
 }
 
 // Each checkpoint has the state that the run of `script` has at its position.
@@ -36,17 +36,17 @@ internal spec fn History.knows_depths(self, script: Script<M>, end: Int) -> Bool
   }
 }
 
-spec fn covers<M: Machine>(checkpoint: Checkpoint<M>, script: Script<M>, end: Int) -> Bool {
+spec fn covers<M: Machine>(checkpoint: Checkpoint, script: Script<M>, end: Int) -> Bool {
   stays_in(script, checkpoint.position, end, checkpoint.lowest_depth)
 }
 
 // This checkpoint is one that the history `was` had, with the same registers and mark.
 spec fn History.is_kept_from(self, at: Int, was: History<M>) -> Bool {
-  require 0 <= at < @checkpoints.size and at < @marks.size
+  require 0 <= at < @checkpoints.size and at < @machines.size and at < @marks.size
 
   any from in 0..was.checkpoints.size {
     @checkpoints[at].position == was.checkpoints[from].position
-      and identical(@checkpoints[at].machine, was.checkpoints[from].machine)
+      and identical(@machines[at], was.machines[from])
       and @marks[at] == was.marks[from]
   }
 }

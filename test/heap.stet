@@ -1,9 +1,11 @@
 // Compares the budget with the heap that an engine really takes, which only a built program shows.
+import bytes
 import rewind { Engine, Machine, Memory }
 import runtime
 import tasks
 
-// The allocator rounds up each of the budget's six blocks. The most that was seen is 11 KB in all.
+// The allocator rounds up each of the budget's seven blocks. The most that was seen is 11 KB in
+// all.
 const rounding = 16 << 10
 
 // Writes to each of its first `pages` pages in every step.
@@ -17,6 +19,16 @@ Cpu<n> is Machine {
   fn is_halted(self) -> Bool { false }
   fn call_depth(self) -> Int { 0 }
   fn size_in_bytes(self) -> Size { 8 + 8 * n }
+}
+
+// A built program aligns this array to 64 bytes, and pads any record that holds it to match.
+data Aligned { pc: Int = 0, registers: [u64; 32] = [0; 32] }
+
+Aligned is Machine {
+  fn step(edit self, edit _memory: Memory) { @pc += 1 }
+  fn is_halted(self) -> Bool { false }
+  fn call_depth(self) -> Int { 0 }
+  fn size_in_bytes(self) -> Size { bytes.memory_size(self) else panic("it can be measured") }
 }
 
 fn heap_left() -> Int {
@@ -51,6 +63,7 @@ fn main() {
       check("many pages", Cpu<1> { pages: 16 }, 1 << 18, budget)
       check("no pages", Cpu<1> { pages: 0 }, 0, budget)
       check("a large machine", Cpu<500> { pages: 4 }, 1024, budget)
+      check("an aligned machine", Aligned {}, 1024, budget)
       check("many inputs", Cpu<1> { pages: 4 }, 1024, budget, inputs: budget / 20)
     }
   })
