@@ -63,6 +63,7 @@ internal proof fn keeps_past<M: Machine>(
   require history.records(was, memory) and history.knows_depths(was, now + 1)
   claim history.records(script, memory) and history.knows_depths(script, now + 1)
 
+  // The two runs are the same as far as the checkpoints go.
   prove every at in 0..now + 1 {
     identical(state_at(was, at), state_at(script, at)) and depth_at(was, at) == depth_at(script, at)
   } by {
