@@ -1,8 +1,15 @@
 # Notes
 
+## Open question
+**What if a changed input halts the machine before the caller's position?** The ticket says that
+they keep their place, but the changed run never gets there, so that would break rule 1. For now the
+change is made, they're left at the halt, and they're told `:changed(:halted)`. The present and the
+later inputs stay, so changing it back restores the whole run. Refusing it instead would make the
+answer depend on where the caller stands, since a change ahead of them runs nothing.
+
 ## Rules that must always hold
-1. After any moves, my registers and memory are those of a plain run from the start with my recorded
-   inputs. So going back and then forward again gives me exactly the same ones.
+1. After any moves and changes, my registers and memory are those of a plain run from the start with
+   my recorded inputs. So going back and then forward again gives me exactly the same ones.
 2. Running backward stops at that run's most recent breakpoint hit, and never skips one.
 3. Returning to the function's entry takes me to the call that I'm in, even under recursion, or if
    an input made the call.
@@ -15,6 +22,8 @@
 7. An input that was accepted is never lost, moved or taken twice, however much is thinned, until I
    forget it.
 8. An input that's refused changes nothing, and never ends my program.
+9. Changing one input leaves every other input's position and value as they were.
+10. A change that's refused changes nothing, and never ends my program.
 
 ## Other rules
 - A page is 256 bytes, and the last one may be short. A write counts as changing its page even if
@@ -25,6 +34,8 @@
   those two and the inputs at the start, so thinning can begin while `history_size()` is well under
   it. Room for inputs that's unused or freed is only for other inputs.
 - `history_size()` counts 16 bytes for each recorded input, and nothing for the room that's left.
+- Changing an input that's behind you replays it, even if its value is the same. That can alter
+  `checkpoints()` and `history_size()`, as going there and back would.
 - At a function's entry, `run_back_to_entry` stays put. A tail call that leaves the call depth alone
   counts as part of its caller.
 - A breakpoint's test may be asked about positions out of order.
