@@ -66,6 +66,14 @@ internal fn Recording.add(edit self, input: Input) {
   @inputs.push(input)
 }
 
+// The index of the input that was sent at `position`, if any was.
+internal fn Recording.find(self, position: Int) -> Size? {
+  index = @inputs.partition_point(input => input.position < position)
+  if index < @inputs.size and @inputs[index].position == position { index } else { none }
+}
+
+internal fn Recording.set_value(edit self, index: Size, value: u64) { @inputs[index].value = value }
+
 // How many instructions can run from `position` before the next input is due, up to `limit`.
 internal fn Recording.steps_until_next(self, position: Size, limit: Size) -> Size {
   proved require @is_at(position)

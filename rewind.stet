@@ -40,6 +40,11 @@ pub type SendResult =
   | halted          // The machine has halted.
   | full            // The room for inputs is full.
 
+// Whether an input was changed, or else why not.
+pub type ChangeResult =
+  | changed(Stop)  // `:arrived` if the engine kept its place, or `:halted` if it fell short.
+  | no_input       // No input is recorded at the position that was given.
+
 pub unique type Engine<M: Machine> {
   pub readonly machine: M,
   pub readonly memory: Memory,
@@ -64,7 +69,7 @@ pub unique type Engine<M: Machine> {
 
   // The plain run has the inputs that are listed. No move loses one, or changes its position.
   claim @script.inputs == @recording.inputs
-  claim every method except [send, forget_future] { identical(@script, old @script) }
+  claim every method except [send, change_input, forget_future] { identical(@script, old @script) }
   claim @recording.is_at(@position) and @recording.ends_by(@present)
 
   // The present is the furthest position that has been reached.
@@ -169,6 +174,21 @@ pub fn Engine.send(edit self, value: u64) -> SendResult {
   proof keeps_past(@history, @memory, old @script, @script, @position)
   @step()
   :accepted
+}
+
+// Gives a new value to the input that was sent at `position`, and keeps the others and the present.
+//
+// If the machine has already taken that input, this replays from there to the current position. It
+// only falls short if the machine now halts on the way.
+pub fn Engine.change_input(edit self, position: Int, value: u64) -> ChangeResult {
+  index = @recording.find(position) else return :no_input
+  place = @position
+
+  // Going back drops the checkpoints that came of the old value.
+  if position < place { @restore(position) }
+  @recording.set_value(index, value)
+  @script = proof_only(Script { start: @script.start, inputs: @recording.inputs })
+  :changed(@go_to(place))
 }
 
 // Makes this position the present, and drops the inputs that were sent at it or later.

@@ -152,3 +152,132 @@ test "a machine that doesn't take inputs ignores them, but they're recorded and 
   expect engine.inputs() == [Input { position: 0, value: u64.max_value() }]
   expect engine.history_size() == size + 16
 }
+
+fn change(edit engine: Engine<Counter>, position: Size, value: u64) {
+  expect engine.change_input(position, value) == :changed(:arrived)
+}
+
+test "changing an input keeps the position, the present and the other inputs" {
+  var engine = game()
+  engine.go_to(2)
+  change(edit engine, 3, 20)
+  expect reading(engine) == (2, 2, 0) and engine.present == 10
+  expect engine.inputs() == [Input { position: 3, value: 20 }, game_inputs[1], game_inputs[2]]
+  expect engine.go_to(10) == :arrived and reading(engine) == (10, 57, 7)
+}
+
+test "the input that's due next can be changed, and the room stays full" {
+  var engine = game()
+  engine.go_to(7)
+  change(edit engine, 7, 2)
+  expect reading(engine) == (7, 23, 5)
+  expect engine.step() and reading(engine) == (8, 23, 2)
+  expect engine.go_to(10) == :arrived and reading(engine) == (10, 27, 2)
+  expect engine.send(4) == :full
+}
+
+test "breakpoints see a changed input's new value, and not its old one" {
+  var engine = game()
+  engine.go_to(0)
+  change(edit engine, 6, 8)
+  expect engine.run_to_breakpoint(100, (_, memory) => memory.bytes[300] == 8) == :breakpoint
+  expect engine.position == 7
+  expect engine.go_to(10) == :arrived and reading(engine) == (10, 37, 7)
+  expect engine.run_back_to_breakpoint((_, memory) => memory.bytes[300] == 5) == :start
+  expect engine.position == 0
+}
+
+test "a change is refused where there's no input, and changes nothing" {
+  var engine = game()
+  history = (engine.checkpoints(), engine.history_size())
+  position = each(0, 4, 10, 1_000_000, -1, Int.min_value(), Int.max_value())
+  expect engine.change_input(position, 2) == :no_input
+  expect reading(engine) == (10, 37, 7) and engine.present == 10 and engine.inputs() == game_inputs
+  expect (engine.checkpoints(), engine.history_size()) == history
+}
+
+test "an input that was forgotten can't be changed" {
+  var engine = game()
+  engine.go_to(each(0, 7))
+  engine.forget_future()
+  expect engine.change_input(7, 2) == :no_input
+}
+
+test "an input can be changed back, or to the value that it has" {
+  var engine = game()
+  engine.go_to(0)
+  change(edit engine, 3, 1)
+  change(edit engine, 7, 1)
+  expect engine.go_to(10) == :arrived and reading(engine) == (10, 7, 1)
+  engine.go_to(0)
+  change(edit engine, 3, 10)
+  change(edit engine, 7, 7)
+  change(edit engine, 6, 5)
+  expect engine.go_to(10) == :arrived and reading(engine) == (10, 37, 7)
+}
+
+test "an input can be changed to any u64" {
+  var engine = Engine.new(Sweeper { pages: 1 }, zeros(1), 1 << 20, max_inputs: 1)
+  value: u64 = each(0, u64.max_value())
+  expect engine.send(1) == :accepted and engine.change_input(0, value) == :changed(:arrived)
+  expect engine.inputs() == [Input { position: 0, value }]
+}
+
+test "changing an input that was already taken shows at once, and in each step back" {
+  var engine = game()
+  change(edit engine, 3, 20)
+  expect reading(engine) == (10, 57, 7) and engine.present == 10
+  totals = [50, 43, 43, 43, 23, 3, 3, 2, 1, 0]
+  stored = [7, 7, 5, 20, 20, 20, 0, 0, 0, 0]
+  for at in 0..10 {
+    expect engine.step_back() and reading(engine) == (9 - at, totals[at], stored[at])
+  }
+}
+
+test "the input that was just taken can be changed" {
+  var engine = game()
+  engine.go_to(7)
+  change(edit engine, 6, 8)
+  expect reading(engine) == (7, 23, 8) and engine.present == 10
+  expect engine.step() and reading(engine) == (8, 23, 7)
+}
+
+test "a change can make a call, or take one away" {
+  var engine = game()
+  change(edit engine, 6, interrupt)
+  expect engine.run_back_to_entry() == :arrived and reading(engine) == (7, 23, 10)
+  engine.go_to(10)
+  change(edit engine, 6, 5)
+  expect engine.run_back_to_entry() == :start
+}
+
+test "a change that ends the run before this position stops at the halt, and can be undone" {
+  var engine = game()
+  expect engine.change_input(3, halt) == :changed(:halted)
+  expect reading(engine) == (4, 3, 0) and engine.machine.is_halted() and engine.present == 10
+  expect engine.inputs() == [Input { position: 3, value: halt }, game_inputs[1], game_inputs[2]]
+  change(edit engine, 3, 10)
+  expect reading(engine) == (4, 3, 10)
+  expect engine.go_to(10) == :arrived and reading(engine) == (10, 37, 7)
+}
+
+test "a change that ends the run just at this position keeps the place" {
+  var engine = game()
+  engine.go_to(8)
+  change(edit engine, 7, halt)
+  expect reading(engine) == (8, 23, 5) and engine.machine.is_halted()
+}
+
+test "the present and the inputs beyond a new halt stay, until they're forgotten" {
+  var engine = game()
+  engine.go_to(0)
+  change(edit engine, 6, halt)
+  expect engine.go_to(10) == :halted and reading(engine) == (7, 23, 10) and engine.present == 10
+  change(edit engine, 7, 2)
+  expect engine.inputs().last() == Input { position: 7, value: 2 }
+  expect not engine.step() and engine.send(2) == :before_present
+  engine.forget_future()
+  expect engine.present == 7 and engine.inputs().size == 2 and engine.send(2) == :halted
+  change(edit engine, 6, 5)
+  expect engine.send(2) == :accepted and reading(engine) == (8, 23, 2)
+}
