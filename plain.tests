@@ -12,7 +12,7 @@ test "the plain run is the model's, whatever the log holds" (seed: u64, size: Me
     expected = states.get(at + 1).map(after => State { machine: after.machine, bytes: after.bytes })
     expect stepped_plainly(State { machine: state.machine, bytes: state.bytes }, input) == expected
     expect stepped(machine, memory, input) == expected
-    if at < 40 { advance(edit machine, edit memory, input) }
+    if at < states.size - 1 { advance(edit machine, edit memory, input) }
     if at % 3 == 0 { _ = memory.begin_period() }
   }
 }

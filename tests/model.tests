@@ -1,7 +1,7 @@
 // Compares the engine with a list of every state, through generated moves and inputs.
 import rewind { Engine, Input, SendResult, Stop }
 import ../memory { steps_run }
-import ./scrambler { Scrambler, State, every_state, first_state, smallest_budget }
+import ./scrambler { Scrambler, State, every_state, first_state, quit, smallest_budget }
 
 const steps = 200
 
@@ -10,6 +10,17 @@ type Position = Int where 0 <= it <= steps + 20
 
 // A breakpoint is hit at about one position in this many.
 type Rarity = Int where 1 <= it <= 300
+
+// The input to change. A position that's drawn seldom has one, so `listed` picks from the list.
+type Choice = at(Position) | listed(u8)
+
+fn position_of(choice: Choice, inputs: [Input]) -> Int {
+  match choice {
+    :at(position) => position
+    :listed(_) if inputs.is_empty() => 0
+    :listed(index) => inputs[index % inputs.size].position
+  }
+}
 
 type Move =
   | step
@@ -20,6 +31,7 @@ type Move =
   | run_back_to_breakpoint(Rarity)
   | run_back_to_entry
   | send(u64)
+  | change_input(Choice, u64)
   | forget_future
 
 // Moves that are drawn alone seldom get an input accepted, or several close together.
@@ -78,14 +90,19 @@ fn entry(states: [State], position: Int) -> Int? {
   entries.last()
 }
 
-fn forward(target: Int) -> (Int, Stop) {
-  if target <= steps { (target, :arrived) } else { (steps, :halted) }
+fn forward(target: Int, end: Int) -> (Int, Stop) {
+  if target <= end { (target, :arrived) } else { (end, :halted) }
 }
 
 // The most instructions that a move from `before` to `after` may run, given the checkpoints that
 // there were. A search may go through its part of history once, before the replay.
-fn most_steps(move: Move, before: Int, after: Int, checkpoints: [Size]) -> Int {
+fn most_steps(move: Move, before: Int, after: Int, checkpoints: [Size], inputs: [Input]) -> Int {
   match move {
+    :change_input(choice, _) => {
+      position = position_of(choice, inputs)
+      was_taken = position < before and inputs.any(input => input.position == position)
+      if was_taken { after - gap_start(position, checkpoints) } else { 0 }
+    }
     :run_back_to_breakpoint(_) => before + after - 2 * gap_start(after, checkpoints)
     :run_back_to_entry if after == 0 => 0
     :run_back_to_entry => {
@@ -108,12 +125,13 @@ fn check_moves(setup: Setup, moves: [Move]) {
   var engine = Engine.new(first.machine, first.bytes, budget, setup.interval, setup.max_inputs)
   for move in moves {
     before = engine.position
+    end = states.size - 1
     checkpoints = engine.checkpoints()
     steps_before = steps_run(engine.memory)
     match move {
       :step => {
-        expect engine.step() == (before < steps)
-        expect engine.position == min(before + 1, steps)
+        expect engine.step() == (before < end)
+        expect engine.position == min(before + 1, end)
       }
       :step_back => {
         expect engine.step_back() == (before > 0)
@@ -121,17 +139,17 @@ fn check_moves(setup: Setup, moves: [Move]) {
       }
       :run(count) => {
         stop = engine.run(count)
-        expect (engine.position, stop) == forward(before + count)
+        expect (engine.position, stop) == forward(before + count, end)
       }
       :go_to(target) => {
         stop = engine.go_to(target)
-        expect (engine.position, stop) == forward(target)
+        expect (engine.position, stop) == forward(target, end)
       }
       :run_to_breakpoint(limit, rarity) => {
         stop = engine.run_to_breakpoint(limit, (cpu, memory) => is_hit(cpu, memory.bytes, rarity))
         next = hits(states, rarity).filter(at => before < at <= before + limit).min()
         expect (engine.position, stop)
-          == if next is some(at) { (at, Stop.breakpoint) } else { forward(before + limit) }
+          == if next is some(at) { (at, Stop.breakpoint) } else { forward(before + limit, end) }
       }
       :run_back_to_breakpoint(rarity) => {
         stop = engine.run_back_to_breakpoint((cpu, memory) => is_hit(cpu, memory.bytes, rarity))
@@ -145,11 +163,24 @@ fn check_moves(setup: Setup, moves: [Move]) {
           == if entry(states, before) is some(at) { (at, Stop.arrived) } else { (0, Stop.start) }
       }
       :send(value) => {
-        expected = send_result(before < present, before == steps, inputs.size == setup.max_inputs)
+        expected = send_result(before < present, before == end, inputs.size == setup.max_inputs)
         expect engine.send(value) == expected
         expect engine.position == before + Int(expected is :accepted)
         if expected is :accepted { inputs.push(Input { position: before, value }) }
         states = every_state(first, inputs)
+      }
+      :change_input(choice, value) => {
+        position = position_of(choice, inputs)
+        answer = engine.change_input(position, value)
+        if inputs.find_where(input => input.position == position) is some(index) {
+          inputs[index].value = value
+          states = every_state(first, inputs)
+          expect answer is :changed(stop)
+            and (engine.position, stop) == forward(before, states.size - 1)
+        } else {
+          expect answer == :no_input
+          expect engine.position == before and engine.checkpoints() == checkpoints
+        }
       }
       :forget_future => {
         engine.forget_future()
@@ -166,21 +197,24 @@ fn check_moves(setup: Setup, moves: [Move]) {
     expect engine.memory.bytes == states[engine.position].bytes
     expect engine.history_size() <= budget
     expect steps_run(engine.memory) - steps_before
-      <= most_steps(move, before, engine.position, checkpoints)
+      <= most_steps(move, before, engine.position, checkpoints, inputs)
     expect engine.checkpoints().last() == engine.position / setup.interval * setup.interval
   }
 
   engine.go_to(0)
   expect engine.machine == first.machine and engine.memory.bytes == first.bytes
 
-  // The list gives the same run in an engine with another budget and interval.
+  // The list gives the same run in an engine with another budget and interval. A change may have
+  // left some of it beyond the halt.
+  last = min(present, states.size - 1)
   var other = Engine.new(first.machine, first.bytes, 100_000, 21 - setup.interval, inputs.size)
   for input in engine.inputs() {
-    expect other.go_to(input.position) == :arrived and other.send(input.value) == :accepted
+    expect other.go_to(input.position) == forward(input.position, last).1
+    expect other.send(input.value) == if input.position < last { :accepted } else { :halted }
   }
 
   other.go_to(present)
-  expect other.machine == states[present].machine and other.memory.bytes == states[present].bytes
+  expect other.machine == states[last].machine and other.memory.bytes == states[last].bytes
 }
 
 test "every move ends where the plain version does" (setup: Setup, moves: List<Move>) {
@@ -189,4 +223,17 @@ test "every move ends where the plain version does" (setup: Setup, moves: List<M
 
 test "that's so after many inputs too" (setup: Setup, turns: List<Turn>, moves: List<Move>) {
   check_moves(setup, turns.flat_map(moves_in) + moves)
+}
+
+// A reader of a bug report changes one of its keys, and then makes some move.
+type Key = value(u64) | quit
+type Trial { index: u8, key: Key, move: Move }
+
+fn moves_in_trial(trial: Trial) -> List<Move> {
+  value = if trial.key is :value(drawn) { drawn } else { quit }
+  [:change_input(:listed(trial.index), value), trial.move]
+}
+
+test "that's so when changes move the halt" (setup: Setup, turns: List<Turn>, trials: List<Trial>) {
+  check_moves(setup, turns.flat_map(moves_in) + trials.flat_map(moves_in_trial))
 }

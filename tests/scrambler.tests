@@ -34,6 +34,14 @@ fn Scrambler.execute(edit self, bytes: [u8]) -> Write {
   Write { address, bytes: List.filled(min(size, bytes.size - address), u8.wrap(@register >> 20)) }
 }
 
+// This input halts the machine within a few steps, so a change can move the end of the run.
+pub const quit: u64 = 0xdead_beef
+
+fn Scrambler.mix_in(edit self, input: u64) {
+  @register ^= ~input
+  if input == quit { @steps_left = min(@steps_left, 1 + Int(@register >> 61)) }
+}
+
 pub Scrambler is Machine {
   fn step(edit self, edit memory: Memory) {
     count_step(edit memory)
@@ -47,7 +55,7 @@ pub Scrambler is Machine {
 
   // An input is mixed in, and then does all that a step does. So it may call, return or halt.
   fn take_sent_input(edit self, input: u64, edit memory: Memory) {
-    @register ^= ~input
+    @mix_in(input)
     @step(edit memory)
   }
 
@@ -70,7 +78,7 @@ pub fn every_state(first: State, inputs: [Input] = []) -> List<State> {
   var state = first, states: List<State> = [first]
   while state.machine.steps_left > 0 {
     for input in inputs {
-      if input.position == states.size - 1 { state.machine.register ^= ~input.value }
+      if input.position == states.size - 1 { state.machine.mix_in(input.value) }
     }
 
     write = state.machine.execute(state.bytes)
