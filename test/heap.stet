@@ -49,7 +49,9 @@ fn check<M: Machine>(what: Str, machine: M, memory_size: Size, budget: Size, inp
   // No budget here has room for 20,000 checkpoints, so this fills the history and thins it.
   for target in [20_000, 7_000, 40_000, 0] {
     engine.go_to(target)
-    used = before - heap_left()
+    after_move = before - heap_left()
+    _ = engine.change_input(target / 2, 2)
+    used = max(after_move, before - heap_left())
     if used > reserved {
       panic("{what}: history grew from {reserved} to {used} bytes")
     }

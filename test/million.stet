@@ -1,4 +1,4 @@
-// Records a million inputs in a hundred million positions, which takes a built program.
+// Records and changes a million inputs in a hundred million positions, which takes a built program.
 import rewind { Engine, Machine, Memory }
 
 const input_count = 1_000_000
@@ -30,6 +30,11 @@ fn send(edit engine: Engine<Counter>, value: u64) {
   if sent is not :accepted { panic("an input at {engine.position} was refused as {sent}") }
 }
 
+fn change(edit engine: Engine<Counter>, position: Size, value: u64) {
+  answer = engine.change_input(position, value)
+  if answer is not :changed(:arrived) { panic("a change at {position} gave {answer}") }
+}
+
 fn check(engine: Engine<Counter>, position: Size, total: Int) {
   if engine.position != position or engine.machine.total != total {
     panic("{engine.machine.total} at {engine.position} should be {total} at {position}")
@@ -49,6 +54,24 @@ fn time_short_moves(edit engine: Engine<Counter>) {
 
   Console.print("three short moves at {engine.position}: {quickest}")
   if quickest > 500us { panic("short moves are slow") }
+}
+
+// This takes under a second. If a change went through all the inputs, it would take minutes.
+fn time_changes(edit engine: Engine<Counter>) {
+  start = Clock.monotonic()
+  engine.go_to(0)
+  for count in 0..input_count { change(edit engine, 100 * count, 2) }
+  engine.go_to(end)
+  check(engine, end, 198_000_000)
+
+  // These have been taken, so each is replayed. The last one replays the whole run.
+  for count in 1..=1000 { change(edit engine, end - 100 * count, 3) }
+  change(edit engine, 0, 3)
+  check(engine, end, 198_000_000 + 1001 * 99)
+
+  elapsed = Clock.monotonic() - start
+  Console.print("changing every input: {elapsed}")
+  if elapsed > 5s { panic("changes are slow") }
 }
 
 fn main() {
@@ -75,4 +98,5 @@ fn main() {
 
   other.go_to(end)
   check(other, end, last_total)
+  time_changes(edit engine)
 }
