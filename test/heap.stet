@@ -18,7 +18,7 @@ Cpu<n> is Machine {
 
   fn is_halted(self) -> Bool { false }
   fn call_depth(self) -> Int { 0 }
-  fn size_in_bytes(self) -> Size { 8 + 8 * n }
+  fn size_in_bytes(self) -> Size { bytes.memory_size(self) else panic("it can be measured") }
 }
 
 // A built program aligns this array to 64 bytes, and pads any record that holds it to match.
