@@ -2,8 +2,8 @@
 // methods are proved here for any machine, and not only for the ones in this folder.
 
 import ./plain {
-  State, depth_at, has_halted, is_deterministic, is_on_run, next, share_past, state_at, stays_in,
-  stepped,
+  State, depth_at, has_halted, is_deterministic, is_on_run, next, reaches_earlier, share_past,
+  state_at, stays_in, stepped,
 }
 import ./rewind { Engine, Input, Machine, Memory }
 
@@ -56,6 +56,46 @@ pub fn try_another_and_go_back<M: Machine>(edit engine: Engine<M>, value: u64, t
   _ = engine.send(value)
   proof share_past(old engine.script, engine.script, target)
   engine.go_to(target)
+}
+
+// Changing an input leaves the run as it was, up to that input.
+pub fn change_and_go_back<M: Machine>(
+  edit engine: Engine<M>,
+  position: Size,
+  value: u64,
+  target: Size,
+) {
+  require target <= position and target <= engine.position
+  claim is_on_run(old engine.script, target, State {
+    machine: engine.machine,
+    bytes: engine.memory.bytes,
+  })
+
+  claim terminates
+
+  _ = engine.change_input(position, value)
+  proof share_past(old engine.script, engine.script, target)
+  proof reaches_earlier(old engine.script, target, old engine.position)
+  engine.go_to(target)
+}
+
+// Trying a value loses nothing, even if it halts the machine. Changing it back gives the old run.
+pub fn change_and_change_back<M: Machine>(edit engine: Engine<M>, index: Size, value: u64) {
+  require index < engine.inputs().size
+  claim engine.inputs() == (old engine).inputs() and engine.present == old engine.present
+  claim if is_deterministic<M>() {
+    engine.position == old engine.position
+      and identical(engine.machine, old engine.machine)
+      and engine.memory.bytes == old engine.memory.bytes
+  }
+
+  claim terminates
+
+  place = engine.position
+  input = engine.inputs()[index]
+  _ = engine.change_input(input.position, value)
+  _ = engine.change_input(input.position, input.value)
+  engine.go_to(place)
 }
 
 // The list of inputs is all that a bug report needs, whatever each engine's budget and interval.

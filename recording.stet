@@ -68,11 +68,24 @@ internal fn Recording.add(edit self, input: Input) {
 
 // The index of the input that was sent at `position`, if any was.
 internal fn Recording.find(self, position: Int) -> Size? {
+  claim if result is some(found) {
+    found < @inputs.size and @inputs[found].position == position
+  } else {
+    every input in @inputs { input.position != position }
+  }
+
   index = @inputs.partition_point(input => input.position < position)
   if index < @inputs.size and @inputs[index].position == position { index } else { none }
 }
 
-internal fn Recording.set_value(edit self, index: Size, value: u64) { @inputs[index].value = value }
+internal fn Recording.set_value(edit self, index: Size, value: u64) {
+  proved require index < @inputs.size
+  claim every at in 0..@inputs[index].position {
+    input_at(@inputs, at) == input_at(old @inputs, at)
+  }
+
+  @inputs[index].value = value
+}
 
 // How many instructions can run from `position` before the next input is due, up to `limit`.
 internal fn Recording.steps_until_next(self, position: Size, limit: Size) -> Size {

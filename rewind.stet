@@ -181,6 +181,30 @@ pub fn Engine.send(edit self, value: u64) -> SendResult {
 // If the machine has already taken that input, this replays from there to the current position. It
 // only falls short if the machine now halts on the way.
 pub fn Engine.change_input(edit self, position: Int, value: u64) -> ChangeResult {
+  // It's refused just if there's no input there, and then nothing changes.
+  claim (result is :no_input) == (old self).inputs().all(input => input.position != position)
+  claim if result is :no_input { identical(self, old self) }
+
+  // Every input keeps its position, and all but this one keep their values.
+  claim @inputs().size == (old self).inputs().size and @present == old @present
+  claim every at, was in (old self).inputs() {
+    @inputs()[at].position == was.position
+      and @inputs()[at].value == if was.position == position { value } else { was.value }
+  }
+
+  // The caller keeps their place, unless the changed run halts before it.
+  claim result is :no_input | :changed(:arrived) | :changed(:halted)
+  claim if result is :changed(:halted) {
+    @position < old @position and has_halted(@machine)
+  } else {
+    @position == old @position
+  }
+
+  // An input that's still to be taken changes nothing yet.
+  claim if is_deterministic<M>() and position >= old @position {
+    @position == old @position and identical(@state(), (old self).state())
+  }
+
   index = @recording.find(position) else return :no_input
   place = @position
 
@@ -188,7 +212,9 @@ pub fn Engine.change_input(edit self, position: Int, value: u64) -> ChangeResult
   if position < place { @restore(position) }
   @recording.set_value(index, value)
   @script = proof_only(Script { start: @script.start, inputs: @recording.inputs })
-  :changed(@go_to(place))
+  proof share_past(old @script, @script, @position)
+  proof keeps_past(@history, @memory, old @script, @script, @position)
+  :changed(@run(place - @position))
 }
 
 // Makes this position the present, and drops the inputs that were sent at it or later.
