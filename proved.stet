@@ -74,6 +74,8 @@ pub fn change_and_go_back<M: Machine>(
   claim terminates
 
   _ = engine.change_input(position, value)
+
+  // The two runs are the same as far as the target, so the new one gets there too.
   proof share_past(old engine.script, engine.script, target)
   proof reaches_earlier(old engine.script, target, old engine.position)
   engine.go_to(target)
