@@ -48,6 +48,7 @@ A *position* is a number of instructions and inputs since the start. Read the st
 | `run_back_to_breakpoint(is_hit)` | Goes to the most recent hit, and returns `:breakpoint`. With none, it goes to the start and returns `:start`. |
 | `run_back_to_entry()` | Goes to just after the call that entered this function, and returns `:arrived`. With no such call, it goes to the start and returns `:start`. |
 | `send(value)` | Records any u64, has the machine take it, and returns `:accepted`. Otherwise it changes nothing, and returns the first that applies of `:before_present`, `:halted` and `:full`. |
+| `change_input(position, value)` | Gives any u64 to the input that was sent at `position`, and returns `:changed(:arrived)`, or `:changed(:halted)` if the run now halts before your position. With no input there, it changes nothing and returns `:no_input`. |
 | `forget_future()` | Makes this position the present, drops the inputs that were sent at it or later, and frees their room. |
 | `inputs()` | Returns every `Input { position, value }`, oldest first, including those ahead of you. |
 | `checkpoints()`, `history_size()` | Returns the checkpoints' positions, or how many bytes of the budget are in use. |
@@ -57,7 +58,7 @@ A breakpoint is any test of the registers and memory, such as `(cpu, _) => addre
 Your machine reads `memory.bytes`, and stores with `memory.write(address, byte)` or `memory.write_bytes(address, word.le_bytes())`. An address outside memory panics, so test it first if your machine should fault. The machine's own type is copied into each checkpoint, so it can't hold a List. Keep large state, such as video RAM, in the memory.
 
 ## Input
-Make room for inputs, and say how your machine takes one. This sends keys between frames, goes back, and tries a different key:
+Make room for inputs, and say how your machine takes one. This sends keys between frames, goes back, tries a different key, and changes an earlier one:
 
 ```stet
 import bytes
@@ -99,6 +100,11 @@ fn main() {
   engine.forget_future()
   play(edit engine, [3])
   Console.print("{engine.machine.distance}")  // 6000
+
+  // What if the second key had stopped the car? The third is still sent.
+  if engine.change_input(engine.inputs()[1].position, 0) is :changed(_) {
+    Console.print("{engine.machine.distance}")  // 4000
+  }
 }
 ```
 
@@ -107,6 +113,14 @@ fn main() {
 Going back keeps every input, and any move that passes its position has the machine take it there again. Only `forget_future` drops one.
 
 A bug report can carry `inputs()`. To repeat the run, make an engine with the same machine and image, room for the inputs, and any budget and interval. Then call `go_to(input.position)` and `send(input.value)` for each.
+
+### Changing an input
+To find out which keys matter, turn one into a harmless key with `change_input`, and see whether the bug still shows. The other inputs, the present and your position all stay. A change takes no more room, so it works when the room is full, and you can change the input again, or change it back.
+
+- **If it was sent at your position or later,** nothing runs. The machine takes the new value when you get there.
+- **If it was sent earlier,** the engine replays from the checkpoint before it to your position, so the registers and memory show the change at once. That costs as much as going there and back. To change many inputs, go to the earliest of them first.
+
+**A new value may halt the machine sooner.** The change is still made. If the halt is before your position, you're left at the halt, and get `:changed(:halted)`. Otherwise a later move returns `:halted` there. Either way, the present and the inputs beyond the halt stay, though no move reaches them, and `send` is refused. Change the input back to have the whole run again, or call `forget_future` to drop them.
 
 ## Budget and speed
 The budget is reserved at once, and covers everything but the live machine and its memory. **A budget that the system can't reserve ends the program when the engine is made,** so don't pass a huge one to mean "no limit". The allocator may round it up by some 11 KB, which history never uses. It relies on your `size_in_bytes`.
@@ -127,7 +141,7 @@ For these budgets, round the memory's size up to whole pages of 256 bytes, and c
 
 A smaller budget still gives the right answers, but slowly. At 8 times the memory's size, a move can replay hundreds of times its distance. At 4 times or less, there may be room for little more than the start and the newest checkpoint, and then **each move past that checkpoint can replay the whole run.**
 
-Going back drops the later checkpoints, so going forward again runs every instruction. A move back finds its place among the inputs by a binary search, so it stays quick with a million of them.
+Going back drops the later checkpoints, so going forward again runs every instruction. A move back or a change finds its place among the inputs by a binary search, so that stays quick with a million of them.
 
 These are from bench/, with 1 MiB of memory, a 64 MiB budget and 200 million instructions, of which one in eight is a store. With no engine, an instruction takes 1.4 ns.
 
@@ -142,7 +156,7 @@ To repeat that, run `stet build bench/main.stet -o tmp/bench && tmp/bench 1024 6
 ## What's proved, and what's tested
 The claims compare the engine with a plain run, which steps forward from the start with the inputs that `inputs()` lists, and has no checkpoints (plain.stet). proved.stet states the main rules.
 
-**Proved,** for any budget and interval, and after any moves, sending and forgetting:
+**Proved,** for any budget and interval, and after any moves, sending, changing and forgetting:
 - The registers and memory are the plain run's at that position. So going back and then forward again gives exactly the same ones.
 - `go_to` and `step_back` end where you asked. `go_to` only falls short if the plain run halts first.
 - `go_to(0)` gives the registers and memory that the engine was made with, however much has been thinned.
@@ -150,23 +164,25 @@ The claims compare the engine with a plain run, which steps forward from the sta
 - `run_back_to_entry` goes to just after the last position whose call depth was lower, and goes to the start if there's none.
 - An input that's accepted is added to the list at the current position, and the machine takes it once. No move changes the list, however much is thinned.
 - An input is refused for just the three reasons above, in that order, and a refusal changes nothing.
+- `change_input` gives that input its new value, and leaves its position, every other input and the present alone. It's refused just if there's no input there, and a refusal changes nothing.
+- A change keeps your position, unless the changed run halts before it, and then you're at that halt. The run up to the changed input is as it was. Changing it back and going to where you were gives the same list, registers and memory as before.
 - `forget_future` drops just the inputs at this position or later. It leaves the registers, the memory and the checkpoints alone, and a different input after it leaves the earlier positions as they were.
 - The present is the furthest position that you've reached since you last forgot the future.
 - Two engines with the same start and the same list have the same registers and memory at the same position.
 - The room that's set aside for pages, checkpoints and inputs adds up to no more than the budget, at the size that's charged for each. None of them ever outgrows its room.
 - A budget is refused only if it's less than the charge for two checkpoints, two copies of each page and 16 bytes an input, and the refusal names the smallest that's accepted.
-- Every move and every `send` ends, if your machine's methods and your breakpoints do.
+- Every move, `send` and `change_input` ends, if your machine's methods and your breakpoints do.
 - A write inside memory changes just the bytes that it names, and never panics.
 
 **Where the proofs stop**
-- They cover calls that return. That a move, `send` or `forget_future` never panics is only tested.
+- They cover calls that return. That a move, `send`, `change_input` or `forget_future` never panics is only tested.
 - They take it that a machine changes its memory only by the two writes, and that its methods and your breakpoints depend only on the registers, `memory.bytes` and the input that's being taken. The compiler is what holds you to that: the rest of a Memory is private and can't be measured, and neither can use the clock, files or any other port. That's only tested, by test/misuse.sh.
 - The moves are proved for any such machine. `Engine.new` is proved for the machines in this folder.
 
 **Only tested**
 - The sizes that are charged are the real ones, and `history_size()` adds them up. test/heap.stet measures the heap of a built program, and checks that it's within 16 KiB of the budget or under it, and never grows. Nothing checks your `size_in_bytes`.
-- A move replays only from the checkpoint before its target, and `run_back_to_entry` only the gap that has the call. The tests count the instructions that really run.
-- A short move is quick with a million inputs. test/million.stet times it.
+- A move replays only from the checkpoint before its target, and `run_back_to_entry` only the gap that has the call. A change replays only from the checkpoint before its input, and only if that was already taken. The tests count the instructions that really run.
+- A short move is quick with a million inputs, and so is finding one to change. test/million.stet times them.
 - The table of how much a move back replays, for a machine that rewrites all its memory, on a straight run, a walk back from its end, and zigzags. The column for a million intervals is tested with one size of machine, and no zigzags.
 
-The tests also compare generated moves and inputs with a whole copy of every state, down to the smallest budget.
+The tests also compare generated moves, inputs and changes with a whole copy of every state, down to the smallest budget.

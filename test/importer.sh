@@ -28,4 +28,4 @@ example() {
 }
 
 example 1 999999 972006
-example 2 12000 12000 6000
+example 2 12000 12000 6000 4000
