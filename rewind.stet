@@ -205,6 +205,8 @@ pub fn Engine.change_input(edit self, position: Int, value: u64) -> ChangeResult
     @position == old @position and identical(@state(), (old self).state())
   }
 
+  claim terminates
+
   index = @recording.find(position) else return :no_input
   place = @position
 
