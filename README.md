@@ -154,33 +154,33 @@ These are from bench/, with 1 MiB of memory, a 64 MiB budget and 200 million ins
 To repeat that, run `stet build bench/main.stet -o tmp/bench && tmp/bench 1024 65536 200000000`.
 
 ## What's proved, and what's tested
-The claims compare the engine with a plain run, which steps forward from the start with the inputs that `inputs()` lists, and has no checkpoints (plain.stet). proved.stet states the main rules.
+The proofs compare the engine with a *plain run*: your machine stepping forward from the start, with the inputs that `inputs()` lists and no checkpoints. plain.stet defines it, and proved.stet states the main rules.
 
 **Proved,** for any budget and interval, and after any moves, sending, changing and forgetting:
 - The registers and memory are the plain run's at that position. So going back and then forward again gives exactly the same ones.
 - `go_to` and `step_back` end where you asked. `go_to` only falls short if the plain run halts first.
 - `go_to(0)` gives the registers and memory that the engine was made with, however much has been thinned.
 - Running backward stops at the most recent breakpoint hit, and goes to the start only if there's none. Running forward stops at the first.
-- `run_back_to_entry` goes to just after the last position whose call depth was lower, and goes to the start if there's none.
+- `run_back_to_entry` goes to just after the last position whose call depth was lower than it is now, and goes to the start if there's none.
 - An input that's accepted is added to the list at the current position, and the machine takes it once. No move changes the list, however much is thinned.
-- An input is refused for just the three reasons above, in that order, and a refusal changes nothing.
-- `change_input` gives that input its new value, and leaves its position, every other input and the present alone. It's refused just if there's no input there, and a refusal changes nothing.
+- `send` refuses an input only if you're before the present, the machine has halted or the room is full. It names the first of those that applies, and changes nothing.
+- `change_input` gives that input its new value, and leaves its position, every other input and the present alone. It's refused exactly when there's no input at that position, and a refusal changes nothing.
 - A change keeps your position, unless the changed run halts before it, and then you're at that halt. The run up to the changed input is as it was. Changing it back and going to where you were gives the same list, registers and memory as before.
 - `forget_future` drops just the inputs at this position or later. It leaves the registers, the memory and the checkpoints alone, and a different input after it leaves the earlier positions as they were.
 - The present is the furthest position that you've reached since you last forgot the future.
-- Two engines with the same start and the same list have the same registers and memory at the same position.
-- The room that's set aside for pages, checkpoints and inputs adds up to no more than the budget, at the size that's charged for each. None of them ever outgrows its room.
-- A budget is refused only if it's less than the charge for two checkpoints, two copies of each page and 16 bytes an input, and the refusal names the smallest that's accepted.
+- Two engines with the same start and the same inputs have the same registers and memory at the same position.
+- The engine never keeps more pages, checkpoints and inputs than the budget pays for, by its own count of what each one takes. That this count matches the real heap is only tested.
+- A budget is refused only if, by that count, it can't hold two checkpoints, two copies of each page and `max_inputs` inputs. The refusal names the smallest budget that's accepted.
 - Every move, `send` and `change_input` ends, if your machine's methods and your breakpoints do.
 - A write inside memory changes just the bytes that it names, and never panics.
 
 **Where the proofs stop**
-- They cover calls that return. That a move, `send`, `change_input` or `forget_future` never panics is only tested.
-- They take it that a machine changes its memory only by the two writes, and that its methods and your breakpoints depend only on the registers, `memory.bytes` and the input that's being taken. The compiler is what holds you to that: the rest of a Memory is private and can't be measured, and neither can use the clock, files or any other port. That's only tested, by test/misuse.sh.
-- The moves are proved for any such machine. `Engine.new` is proved for the machines in this folder.
+- They cover calls that return, and say nothing of how long one takes. That the engine never panics in a move, `send`, `change_input` or `forget_future` is only tested. If your machine panics, as it might on a changed input, so does the call.
+- They assume that your machine changes memory only by `write` and `write_bytes`, and that it and your breakpoints depend only on the registers, `memory.bytes` and the input that's being taken. The compiler holds you to that: it hides the rest of a Memory, and lets neither of them use the clock, files or anything else outside. That it does so is only tested, by test/misuse.sh.
+- `Engine.new` is proved only for the sample machines in this folder, though yours runs the same code. That limits the two rules about the budget, and the rule that the start is the registers and memory that you gave. The other calls are proved for any machine.
 
 **Only tested**
-- The sizes that are charged are the real ones, and `history_size()` adds them up. test/heap.stet measures the heap of a built program, and checks that it's within 16 KiB of the budget or under it, and never grows. Nothing checks your `size_in_bytes`.
+- The engine's count of what each page, checkpoint and input takes is right, and `history_size()` adds those up. test/heap.stet measures the heap of a built program, and checks that it's within 16 KiB of the budget or under it, and never grows. Nothing checks your `size_in_bytes`.
 - A move replays only from the checkpoint before its target, and `run_back_to_entry` only the gap that has the call. A change replays only from the checkpoint before its input, and only if that was already taken. The tests count the instructions that really run.
 - A short move is quick with a million inputs, and so is finding one to change. test/million.stet times them.
 - The table of how much a move back replays, for a machine that rewrites all its memory, on a straight run, a walk back from its end, and zigzags. The column for a million intervals is tested with one size of machine, and no zigzags.
