@@ -49,3 +49,56 @@ All of it ran from a separate program that added the package.
   forgetting and changes. It stayed within twice the table.
 - 15 ways to see the log, or to edit the memory, the inputs or a breakpoint's own state behind the
   engine's back. None compiled.
+
+## 2027-01-07, at 618aea4
+A second review, of what the first didn't try. I found no wrong answer and no lost input, and one
+small bug, in a limit that README.md gives. The first review's bug isn't fixed yet.
+
+### Bug: a walk back can replay more than README.md's limit
+- **Input:** 2,048 bytes of memory, a budget of 32,768 (16 times), an interval of 1, and a machine
+  of 64 bytes that writes to all 8 pages in each instruction. Call `run(856_000)`, and then
+  `step_back()` 20,000 times.
+- **Right answer:** at most 400,000 instructions are replayed. README.md says that such a walk
+  "replays at most 10 times that many at a budget of 16, or 20 times after the longer run", which is
+  a million intervals. This run is shorter than that.
+- **What it did:** it replayed 508,873, or 25 times, counted by a `trace` in the machine's `step`.
+  The limit holds after exactly 20,000 intervals (8 times) and exactly a million (11 times), but a
+  run of 825,000 gives 22 times.
+
+### For the owner to decide
+- **A large machine makes just running forward slow, at each budget that I tried.** README.md says
+  to keep video RAM in the memory, but it also gives a budget for a large machine, and doesn't warn
+  of the time. Take 64 KiB of memory, and a machine that holds a `[u8; 1048576]` and stores one byte
+  of it in each instruction. At the default interval, `run(100_000_000)` took 16 s at README.md's
+  budget of 16, 23 s at 64 and 30 s at 256. A billion took 199 s at a budget of 3. Copying that
+  array once for each checkpoint of the shorter run takes 0.9 s, and with the array in the memory,
+  the run takes 0.4 s. A machine of 96 KiB took 1.7 s, and a small one 0.2 s.
+- **A backward search that finds nothing costs two whole runs.** It leaves you at the start with no
+  other checkpoint, as README.md allows. After a billion instructions, the search took 3.3 s, and
+  getting back to the present took 4.3 s. Unlike the forward search, it takes no limit, so a
+  mistyped breakpoint costs that much after a long session.
+- **An Engine can't be the state of a web page or of `term_ui.run`,** where a back button might
+  well go. It can't be copied, so neither compiles. README.md doesn't say so. By its docs,
+  `term_ui.run_without_undo` takes such a state.
+- **A budget far below the first review's 1 TiB can end the program.** With 24 GiB of RAM, 16 GiB
+  was reserved, and 32 GiB stopped it in `Engine.new`.
+
+### What I tried
+All of it ran from a scratch clone, or from programs that added it.
+- 192,000 random calls in a `stet release` build, against a plain run of my own. They had odd-sized
+  memories of 4 KiB to 1 MiB, registers with NaNs and variants, and block copies across pages and up
+  to the last byte. About half were made on a thinned history. All agreed.
+- tests/inputs.tests and a user's own test, as JavaScript and as Wasm. They pass.
+- README.md's table for one move back, with memories up to 256 KiB, hundreds of budgets between its
+  rows, and 4,800 regular and random zigzags. It held. Beyond the table, at a budget of 16, a move
+  replayed up to 77 times its distance after 10 million intervals, and 160 times after 100 million.
+- Running forward with scattered stores, in up to 256 MiB, at 2.2 to 16 times the memory. The least
+  of those budgets was at most 4 times slower than the greatest, so the first review's bug needs a
+  budget very near the smallest.
+- Going back through 5,000 breakpoint hits (1.3 s), and entry by entry to the start (0.4 s). Making
+  and dropping 5,000 engines leaked nothing, and a full budget of 256 MiB had 244 MiB resident.
+- bench/ and demo/, before and after the ticket. The demo prints the same, and the benchmark runs
+  the same number of processor instructions, to within 10 in 11 billion.
+- 24 ways to see the log or get round it, by patterns, `..`, `take`, added methods, encoders and
+  lent places. 22 didn't compile, and the other two were harmless. A misspelled or misplaced
+  `take_sent_input` doesn't compile either, so that slip can't make a machine ignore its inputs.
