@@ -1,12 +1,5 @@
 # Notes
 
-## Open question
-**What if a changed input halts the machine before the caller's position?** The ticket says that
-they keep their place, but the changed run never gets there, so that would break rule 1. For now the
-change is made, they're left at the halt, and they're told `:changed(:halted)`. The present and the
-later inputs stay, so changing it back restores the whole run. Refusing it instead would make the
-answer depend on where the caller stands, since a change ahead of them runs nothing.
-
 ## Rules that must always hold
 1. After any moves and changes, my registers and memory are those of a plain run from the start with
    my recorded inputs. So going back and then forward again gives me exactly the same ones.
@@ -24,6 +17,7 @@ answer depend on where the caller stands, since a change ahead of them runs noth
 8. An input that's refused changes nothing, and never ends my program.
 9. Changing one input leaves every other input's position and value as they were.
 10. A change that's refused changes nothing, and never ends my program.
+11. A change that halts the machine before my position is made, and leaves me at the halt.
 
 ## Other rules
 - A page is 256 bytes, and the last one may be short. A write counts as changing its page even if
