@@ -5,7 +5,7 @@ import ./plain {
   State, depth_at, has_halted, is_deterministic, is_on_run, next, reaches_earlier, share_past,
   state_at, stays_in, stepped,
 }
-import ./rewind { Engine, Input, Machine, Memory }
+import ./rewind { Engine, Input, Machine, Memory, Stop }
 
 // Going back and then forward again gives exactly the same registers and memory.
 pub fn go_and_come_back<M: Machine>(edit engine: Engine<M>, target: Size) {
@@ -20,6 +20,17 @@ pub fn go_and_come_back<M: Machine>(edit engine: Engine<M>, target: Size) {
   position = engine.position
   engine.go_to(target)
   engine.go_to(position)
+}
+
+// Going back too far stops at the start, and loses nothing.
+pub fn go_before_start<M: Machine>(edit engine: Engine<M>, target: Int) -> Stop {
+  require target < 0
+  claim result is :start and engine.position == 0
+  claim identical(State { machine: engine.machine, bytes: engine.memory.bytes }, engine.script.start)
+  claim engine.inputs() == (old engine).inputs() and engine.present == old engine.present
+  claim terminates
+
+  engine.go_to(target)
 }
 
 // An input that was accepted isn't lost, moved or taken twice. After a move to anywhere, it's still

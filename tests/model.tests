@@ -8,6 +8,8 @@ const steps = 200
 // Some are past the halt.
 type Position = Int where 0 <= it <= steps + 20
 
+type BeforeStart = Int where it < 0
+
 // A breakpoint is hit at about one position in this many.
 type Rarity = Int where 1 <= it <= 300
 
@@ -27,6 +29,7 @@ type Move =
   | step_back
   | run(Position)
   | go_to(Position)
+  | go_before_start(BeforeStart)
   | run_to_breakpoint(Position, Rarity)
   | run_back_to_breakpoint(Rarity)
   | run_back_to_entry
@@ -145,6 +148,7 @@ fn check_moves(setup: Setup, moves: [Move]) {
         stop = engine.go_to(target)
         expect (engine.position, stop) == forward(target, end)
       }
+      :go_before_start(target) => expect engine.go_to(target) == :start and engine.position == 0
       :run_to_breakpoint(limit, rarity) => {
         stop = engine.run_to_breakpoint(limit, (cpu, memory) => is_hit(cpu, memory.bytes, rarity))
         next = hits(states, rarity).filter(at => before < at <= before + limit).min()
