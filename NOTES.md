@@ -18,6 +18,8 @@
 9. Changing one input leaves every other input's position and value as they were.
 10. A change that's refused changes nothing, and never ends my program.
 11. A change that halts the machine before my position is made, and leaves me at the halt.
+12. A move to a position before the start takes me to the start, loses no input, and never ends my
+    program.
 
 ## Other rules
 - A page is 256 bytes, and the last one may be short. A write counts as changing its page even if

@@ -43,7 +43,7 @@ A *position* is a number of instructions and inputs since the start. Read the st
 |-|-|
 | `Engine.new(machine, image, budget, interval = 10_000, max_inputs = 0)` | Wraps a machine whose memory starts as `image`, with room for `max_inputs` inputs. It fails with `BudgetTooSmall`, which says how much is needed. |
 | `step()`, `step_back()` | Moves by one instruction or input, or returns false at a halt or the start. |
-| `run(count)`, `go_to(position)` | Returns `:arrived`, or `:halted` if the machine halted first. |
+| `run(count)`, `go_to(position)` | Returns `:arrived`, or `:halted` if the machine halted first. If the position is negative, `go_to` goes to the start and returns `:start`. The inputs and the present stay. |
 | `run_to_breakpoint(limit, is_hit)` | Runs to the next hit, and returns `:breakpoint`. Otherwise it's like `run(limit)`. |
 | `run_back_to_breakpoint(is_hit)` | Goes to the most recent hit, and returns `:breakpoint`. With none, it goes to the start and returns `:start`. |
 | `run_back_to_entry()` | Goes to just after the call that entered this function, and returns `:arrived`. With no such call, it goes to the start and returns `:start`. |
@@ -52,6 +52,8 @@ A *position* is a number of instructions and inputs since the start. Read the st
 | `forget_future()` | Makes this position the present, drops the inputs that were sent at it or later, and frees their room. |
 | `inputs()` | Returns every `Input { position, value }`, oldest first, including those ahead of you. |
 | `checkpoints()`, `history_size()` | Returns the checkpoints' positions, or how many bytes of the budget are in use. |
+
+A count or a limit has to be from 0 to 2^56, and `go_to`'s position can be any Int up to 2^56. **A number outside its range ends the program,** as any broken contract does, unless the compiler sees it and refuses to build the call. So for a search with no limit, pass `Size.largest()`, which is 2^56, and not `Int.max_value()`.
 
 A breakpoint is any test of the registers and memory, such as `(cpu, _) => addresses.has(cpu.pc)`. The position that you're at doesn't count as a hit.
 
@@ -158,7 +160,7 @@ The proofs compare the engine with a *plain run*: your machine stepping forward 
 
 **Proved,** for any budget and interval, and after any moves, sending, changing and forgetting:
 - The registers and memory are the plain run's at that position. So going back and then forward again gives exactly the same ones.
-- `go_to` and `step_back` end where you asked. `go_to` only falls short if the plain run halts first.
+- `go_to` and `step_back` end where you asked. `go_to` only falls short if the plain run halts first, or if you asked for a position before the start. Just then it returns `:start`, and it's at the start, with the same inputs and present.
 - `go_to(0)` gives the registers and memory that the engine was made with, however much has been thinned.
 - Running backward stops at the most recent breakpoint hit, and goes to the start only if there's none. Running forward stops at the first.
 - `run_back_to_entry` goes to just after the last position whose call depth was lower than it is now, and goes to the start if there's none.

@@ -26,7 +26,10 @@ pub fn go_and_come_back<M: Machine>(edit engine: Engine<M>, target: Size) {
 pub fn go_before_start<M: Machine>(edit engine: Engine<M>, target: Int) -> Stop {
   require target < 0
   claim result is :start and engine.position == 0
-  claim identical(State { machine: engine.machine, bytes: engine.memory.bytes }, engine.script.start)
+  claim identical(
+    State { machine: engine.machine, bytes: engine.memory.bytes },
+    engine.script.start,
+  )
   claim engine.inputs() == (old engine).inputs() and engine.present == old engine.present
   claim terminates
 

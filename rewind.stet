@@ -25,12 +25,15 @@ pub type Input = recordings.Input
 // How many positions there are from one new checkpoint to the next.
 pub type Interval = Size where it >= 1
 
+// Where a move can be asked to go. It may be before the start, as in going back 10 from position 5.
+pub type Target = Int where it <= 1 << 56
+
 // Why a move ended.
 pub type Stop =
   | arrived     // It went as far as it was asked to.
   | breakpoint  // It's at a breakpoint.
   | halted      // The machine halted before either of those.
-  | start       // It went back to the start, and found nothing on the way.
+  | start       // It went back to the start, and found nothing on the way or was to go further.
 
 // Whether an input was accepted, or else the first reason why not. A refusal isn't a failure, since
 // one that wasn't caught would end the program.
@@ -257,19 +260,27 @@ pub fn Engine.step_back(edit self) -> ignorable Bool {
   true
 }
 
-// Moves to any position, earlier or later. It only falls short if the machine halts on the way.
-pub fn Engine.go_to(edit self, target: Size) -> ignorable Stop {
-  claim result is :arrived | :halted
-  claim if result is :arrived { @position == target } else { @position < target }
+// Moves to any position, earlier or later. It only falls short if the machine halts on the way, or
+// if the target is before the start.
+pub fn Engine.go_to(edit self, target: Target) -> ignorable Stop {
+  claim (result is :start) == (target < 0) and result is not :breakpoint
+  claim if result is :arrived { @position == target }
+  claim if result is :halted { @position < target }
 
-  claim if is_deterministic<M>() {
+  claim if is_deterministic<M>() and target >= 0 {
     (result is :arrived) == (state_at(@script, target) is not none)
   }
 
-  claim if is_deterministic<M>() and target <= old @position { result is :arrived }
+  claim if is_deterministic<M>() and 0 <= target <= old @position { result is :arrived }
 
   // The start can always be reached.
-  claim if target == 0 { result is :arrived and identical(@state(), @script.start) }
+  claim if target == 0 { result is :arrived }
+  claim if target <= 0 { @position == 0 and identical(@state(), @script.start) }
+
+  if target < 0 {
+    @restore(0)
+    return :start
+  }
 
   proof halt_ends_run(@script, @position, @state(), target)
   proof reaches_earlier(@script, target, @position)
