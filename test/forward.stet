@@ -1,0 +1,82 @@
+// Times running forward, which mustn't keep paying for the history that has been kept.
+import rewind { Engine, Machine, Memory }
+
+// Instruction k stores k mod 256 in byte 0. But after the first `delay` instructions, it goes once
+// through `pages` pages, and stores it in the first byte of each.
+data Clearer { pages: u32, delay: u32 = 0, count: Int = 0 }
+
+Clearer is Machine {
+  inline fn step(edit self, edit memory: Memory) {
+    page = @count - @delay
+    @count += 1
+    memory.write(if 0 <= page < @pages { page * 256 } else { 0 }, u8.wrap(@count))
+  }
+
+  fn is_halted(self) -> Bool { false }
+  fn call_depth(self) -> Int { 0 }
+  fn size_in_bytes(self) -> Size { 16 }
+}
+
+fn zeros(size: Size) -> List<u8> { List.filled(size, u8(0)) }
+
+fn time_run<M: Machine>(
+  machine: M,
+  memory_size: Size,
+  budget: Size,
+  count: Size,
+  interval: Size = 10_000,
+) -> Duration {
+  var engine = Engine.new(machine, zeros(memory_size), budget, interval) catch refusal {
+    panic("{refusal}")
+  }
+
+  start = Clock.monotonic()
+  engine.run(count)
+  Clock.monotonic() - start
+}
+
+// Other programs can slow any one run, so this tries up to five times.
+fn check_time(what: Str, run: fn() -> Duration, limit: fn() -> Duration) {
+  for _ in 0..5 {
+    (elapsed, allowed) = (run(), limit())
+    Console.print("{what}: {elapsed}, where {allowed} is allowed")
+    if elapsed <= allowed { return }
+  }
+
+  panic("running forward is slow")
+}
+
+fn compare_budgets(pages: u32, memory_size: Size, count: Size, tight: Size, roomy: Size) {
+  check_time(
+    "running {count} with {pages} pages written and a budget of {tight}",
+    () => time_run(Clearer { pages }, memory_size, tight, count),
+    () => time_run(Clearer { pages }, memory_size, roomy, count) * 3,
+  )
+}
+
+fn check_tight_budgets() {
+  compare_budgets(1 << 17, 64 << 20, 100_000_000, tight: 144_703_616, roomy: 150_000_000)
+  compare_budgets(1 << 18, 64 << 20, 100_000_000, tight: 144_703_616, roomy: 150_000_000)
+  compare_budgets(1 << 18, 64 << 20, 100_000_000, tight: 144_769_152, roomy: 150_000_000)
+  compare_budgets(1 << 20, 256 << 20, 100_000_000, tight: 578_814_080, roomy: 590_558_003)
+  compare_budgets(1 << 20, 256 << 20, 1_000_000_000, tight: 578_814_080, roomy: 590_558_003)
+}
+
+fn check_smallest_budget() {
+  machine = Clearer { pages: 1 << 20 }
+  var engine = Engine.new(machine, zeros(256 << 20), 578_814_080)
+  engine.run(100_000_000)
+  if engine.memory.bytes[256] != 2 { panic("the second page wasn't written") }
+  engine.step_back()
+  if engine.memory.bytes[0] != 255 { panic("the step back went astray") }
+  engine.go_to(0)
+  if engine.memory.bytes.any(byte => byte != 0) { panic("the start wasn't restored") }
+
+  _ = Engine.new(machine, zeros(256 << 20), 578_814_079) catch _ { return }
+  panic("a budget below the smallest was accepted")
+}
+
+fn main() {
+  check_tight_budgets()
+  check_smallest_budget()
+}
