@@ -1,4 +1,5 @@
 // Times running forward, which mustn't keep paying for the history that has been kept.
+import random
 import rewind { Engine, Machine, Memory }
 
 // Instruction k stores k mod 256 in byte 0. But after the first `delay` instructions, it goes once
@@ -76,7 +77,31 @@ fn check_smallest_budget() {
   panic("a budget below the smallest was accepted")
 }
 
+// Pages that were written long ago cost nothing more, however many they are, whenever they were
+// written and whatever the budget. So a run takes about as long as its busy and quiet parts alone.
+fn check_old_pages() {
+  (memory_size, smallest, count, interval) = (16 << 20, 36_175_968, 4_000_000, 100)
+  var rng = random.new(1)
+  for spare_bits in 8..=26 {
+    for _ in 0..8 {
+      budget = smallest + rng.below(1 << spare_bits)
+      pages = u32(65_536 - rng.below(1 << rng.below(17)))
+      delay = u32(rng.below(1 << rng.below(22)))
+      check_time(
+        "{pages} pages written after {delay}, with a budget of {budget}",
+        () => time_run(Clearer { pages, delay }, memory_size, budget, count, interval),
+        () => {
+          busy = time_run(Clearer { pages }, memory_size, 4 * smallest, pages, interval)
+          quiet = time_run(Clearer { pages: 0 }, memory_size, budget, count, interval)
+          (busy + quiet) * 3
+        },
+      )
+    }
+  }
+}
+
 fn main() {
+  check_old_pages()
   check_tight_budgets()
   check_smallest_budget()
 }
