@@ -20,6 +20,8 @@
 11. A change that halts the machine before my position is made, and leaves me at the halt.
 12. A move to a position before the start takes me to the start, loses no input, and never ends my
     program.
+13. At any budget that's accepted, running forward takes time for what I run and write, and not for
+    the history that I've kept.
 
 ## Other rules
 - A page is 256 bytes, and the last one may be short. A write counts as changing its page even if
@@ -29,6 +31,8 @@
 - Nothing is thinned until the pages or the checkpoints run out of room. The budget is split between
   those two and the inputs at the start, so thinning can begin while `history_size()` is well under
   it. Room for inputs that's unused or freed is only for other inputs.
+- A dropped checkpoint's pages may stay in `history_size()` until their room is needed, or until
+  enough new ones are saved to make freeing them worth the time.
 - `history_size()` counts 16 bytes for each recorded input, and nothing for the room that's left.
 - Changing an input that's behind you replays it, even if its value is the same. That can alter
   `checkpoints()` and `history_size()`, as going there and back would.

@@ -23,6 +23,8 @@ internal type History<M: Machine> {
   machines: List<M>,
   // Where each checkpoint's pages begin in the undo log. They end where the next one's begin.
   marks: List<Size>,
+  // Whether a checkpoint has been dropped since the log was last merged.
+  needs_merge: Bool,
   // The most checkpoints that the budget has room for.
   internal readonly capacity: Size,
 }
@@ -50,7 +52,7 @@ internal fn History.new(machine: M, capacity: Size) -> History<M> {
   checkpoints.push(Checkpoint { position: 0, lowest_depth: machine.call_depth() })
   machines.push(machine)
   marks.push(0)
-  History { checkpoints, machines, marks, capacity }
+  History { checkpoints, machines, marks, needs_merge: false, capacity }
 }
 
 internal fn History.size(self) -> Size { @checkpoints.size }
@@ -159,21 +161,22 @@ fn History.has_room(self, memory: Memory) -> Bool {
   @checkpoints.size < @capacity and memory.log_size <= page_limit(memory)
 }
 
-// Whether a quarter of the room is free. Thinning walks the whole log, so it frees that much at
-// once. The start's pages don't count as room, since no merge can free them.
-fn History.has_slack(self, memory: Memory) -> Bool {
+// Thinning walks all the checkpoints, so it frees a quarter of their room at once.
+fn History.has_spare_checkpoints(self) -> Bool { 4 * @checkpoints.size <= 3 * @capacity }
+
+// The same goes for the pages. The start's don't count as room, since no merge can free them.
+fn History.has_spare_pages(self, memory: Memory) -> Bool {
   require @marks.size > 1
 
   start_pages = @marks[1]
-  4 * @checkpoints.size <= 3 * @capacity
-    and 4 * (memory.log_size - start_pages) <= 3 * (page_limit(memory) - start_pages)
+  4 * (memory.log_size - start_pages) <= 3 * (page_limit(memory) - start_pages)
 }
 
-// Lowers the density until there's slack, or only the start is left. Either way there's room, since
-// the start has at most one copy of each page, and the smallest budget holds two.
+// Lowers the density until there's room to spare, or only the start is left. Either way there's
+// room, since the start has at most one copy of each page, and the smallest budget holds two.
 fn History.thin(edit self, now: Size, edit memory: Memory) {
   proved require @fits(memory)
-  claim @fits(memory) and @newest() <= (old self).newest()
+  claim are_marks(@marks, memory.past.size) and @newest() <= (old self).newest()
   claim memory.past[0] == (old memory.past)[0]
   claim every script: Script<M> {
     if (old self).records(script, old memory) { @records(script, memory) }
@@ -189,22 +192,27 @@ fn History.thin(edit self, now: Size, edit memory: Memory) {
   claim never allocates
 
   var density = @checkpoints.size * density_unit
-  while density > 0 and @checkpoints.size > 1 and not @has_slack(memory) {
-    invariant @fits(memory) and @newest() <= (old self).newest()
-    invariant memory.past[0] == (old memory.past)[0]
-    invariant every script: Script<M> {
-      if (old self).knows_depths(script, now) { @knows_depths(script, now) }
-    }
-
-    invariant every script: Script<M> {
-      if (old self).records(script, old memory) { @records(script, memory) }
-    }
-
+  while density > 0 and not @has_spare_checkpoints() {
     density = density * 3 / 4
-    count = @checkpoints.size
     @drop_crowded(now, density)
-    if @checkpoints.size < count { memory.keep_marks(edit @marks) }
   }
+
+  // A tight budget runs out of checkpoints in every few intervals, however little is written. A
+  // dropped one's pages do no harm in the log, so they stay until enough new ones pay for a merge.
+  if memory.log_size <= page_limit(memory) and not memory.is_worth_merging() { return }
+
+  @merge(edit memory)
+  while density > 0 and @checkpoints.size > 1 and not @has_spare_pages(memory) {
+    density = density * 3 / 4
+    @drop_crowded(now, density)
+    @merge(edit memory)
+  }
+}
+
+// Frees the pages that only the dropped checkpoints needed.
+fn History.merge(edit self, edit memory: Memory) {
+  if @needs_merge { memory.keep_marks(edit @marks) }
+  @needs_merge = false
 }
 
 // Drops each checkpoint whose neighbors are close enough together, which is never the start.
@@ -254,6 +262,7 @@ fn History.drop_crowded(edit self, now: Size, density: Int) {
     if is_narrow(gap, age: now - @checkpoints[at].position, density) {
       depth = min(@checkpoints[kept - 1].lowest_depth, @checkpoints[at].lowest_depth)
       @checkpoints[kept - 1].lowest_depth = depth
+      @needs_merge = true
       continue
     }
 

@@ -2,6 +2,9 @@
 //
 // Time is split into periods, one for each checkpoint. The first write to a page in a period copies
 // the page to the log, so a period's entries are what it takes to get back to where it began.
+//
+// The start's period comes to hold every page that was ever written, and at a tight budget each new
+// period is merged into it. So its pages are flagged, and a merge doesn't have to walk them.
 
 part proofs/undo_log
 
@@ -10,18 +13,30 @@ pub const page_size = 256
 // The pool's page `slot` holds what the memory's page `page` had before it was written.
 type Entry { page: Size, slot: Size }
 
+// A stamp is the period in which its page was last saved, plus 1 if the page is flagged. Periods
+// are even to leave room for that, since the budget has no byte to spare for a flag.
+const period_step = 2
+
+fn is_flagged(stamp: Int) -> Bool { stamp % period_step == 1 }
+
+fn restamped(stamp: Int, period: Int) -> Int { period + stamp % period_step }
+
 sealed Unmeasurable
 
 // It's unique, and callers can't make one, so a machine can't get round the log by replacing it.
 pub unique type Memory {
   pub readonly bytes: List<u8>,
-  // A page has been saved in this period if its stamp is `period`. So starting a period doesn't
-  // have to clear anything.
+  // A page has been saved in this period if its stamp is at least `period`. So starting a period
+  // doesn't have to clear anything.
   stamps: List<Int>,
   period: Int,
   // The first `log_size` entries are the log, oldest first. The rest only hold free slots.
   entries: List<Entry>,
   internal readonly log_size: Size,
+  // The first `start_size` entries are in the start's period, and just their pages are flagged.
+  start_size: Size,
+  // How much of the log was already there after the last merge.
+  merged_size: Size,
   pool: List<u8>,
   // The most entries that the budget has room for.
   internal readonly capacity: Size,
@@ -36,15 +51,18 @@ pub unique type Memory {
   claim @pool.size == @entries.size * page_size and has_own_slots(@entries, @stamps.size)
 
   // A stamp never makes a write skip a page that this period hasn't saved.
-  claim every stamp in @stamps { stamp <= @period }
+  claim @period % period_step == 0 and are_stamps(@stamps, @period)
   claim every page in 0..@stamps.size {
-    if @stamps[page] == @period {
+    if @stamps[page] >= @period {
       oldest_copy(@entries, @past.size - 1, @log_size, page) < @log_size
     }
   }
 
+  // Nor does a flag make a merge drop a page that the start doesn't have.
+  claim @start_size < @past.size and has_flags(@stamps, @entries, @start_size)
+
   // A period saves each page at most once, and has room to save them all.
-  claim @log_size - (@past.size - 1) == @stamps.count(stamp => stamp == @period)
+  claim @log_size - (@past.size - 1) == @stamps.count(stamp => stamp >= @period)
   claim @past.size - 1 + @stamps.size <= @capacity
 
   // The log holds all that it takes to get back to each mark.
@@ -67,7 +85,19 @@ internal fn Memory.new(take bytes: List<u8>, capacity: Size) -> Memory {
   stamps = List.filled(page_count(bytes.size), 0)
   seal = Unmeasurable(true)
   past: ProofOnly<List<List<u8>>> = proof_only([bytes])
-  Memory { bytes, stamps, period: 1, entries, log_size: 0, pool, capacity, seal, past }
+  Memory {
+    bytes,
+    stamps,
+    period: period_step,
+    entries,
+    log_size: 0,
+    start_size: 0,
+    merged_size: 0,
+    pool,
+    capacity,
+    seal,
+    past,
+  }
 }
 
 // Stores one byte. To read, use `bytes`.
@@ -91,7 +121,7 @@ pub inline fn Memory.write_bytes(edit self, address: Int, bytes: [u8]) {
   if bytes.is_empty() { return }
   end = address + bytes.size
   for page in address / page_size..=(end - 1) / page_size {
-    invariant every saved in address / page_size..page { @stamps[saved] == @period }
+    invariant every saved in address / page_size..page { @stamps[saved] >= @period }
 
     @save_once(page)
   }
@@ -100,12 +130,12 @@ pub inline fn Memory.write_bytes(edit self, address: Int, bytes: [u8]) {
 }
 
 inline fn Memory.save_once(edit self, page: Size) {
-  if @stamps[page] != @period { @save(page) }
+  if @stamps[page] < @period { @save(page) }
 }
 
 fn Memory.save(edit self, page: Size) {
-  proved require page < @stamps.size and @stamps[page] != @period
-  claim @stamps == (old @stamps).with_item_at(page, @period)
+  proved require page < @stamps.size and @stamps[page] < @period
+  claim @stamps == (old @stamps).with_item_at(page, restamped((old @stamps)[page], @period))
 
   if @log_size == @entries.size {
     @entries.push(Entry { page, slot: @entries.size })
@@ -116,7 +146,7 @@ fn Memory.save(edit self, page: Size) {
   (at, saved_at, size) = locate(@entries[@log_size], @bytes.size)
   @pool[saved_at..saved_at + size].copy_from(@bytes[at..at + size])
   @log_size += 1
-  @stamps[page] = @period
+  @stamps[page] = restamped(@stamps[page], @period)
 }
 
 // Returns where an entry's page is in memory and in the pool, and its size. The memory's last page
@@ -133,7 +163,7 @@ internal fn Memory.begin_period(edit self) -> Size {
   claim @past.size >= old @past.size
   claim every mark in 0..old @past.size { @past[mark] == (old @past)[mark] }
 
-  @period += 1
+  @period += period_step
   @past = proof_only(past_up_to(@log_size, @entries, @log_size, @pool, @bytes))
   @log_size
 }
@@ -154,65 +184,62 @@ internal fn Memory.undo_to(edit self, mark: Size) {
     @bytes[at..at + size].copy_from(@pool[saved_at..saved_at + size])
   }
 
+  if mark < @start_size {
+    for index in 0..@start_size { @stamps[@entries[index].page] = 0 }
+    @start_size = 0
+  }
+
   @log_size = mark
+  @merged_size = min(@merged_size, mark)
   @past = proof_only(@past[..=mark])
-  @period += 1
+  @period += period_step
+}
+
+// Whether an eighth of the entries that a merge would walk are new, so that their writes pay for
+// it.
+internal fn Memory.is_worth_merging(self) -> Bool {
+  8 * (@log_size - @merged_size) >= @log_size - @start_size
 }
 
 // Merges periods, so that only the marks in `kept` are left, and updates those marks. They have to
-// be in order, starting at 0.
+// be in order, starting at 0. If only that one is left, a new period begins after the start's.
 //
 // A merged period only needs its oldest copy of each page. The other copies' slots become free, and
 // no page's bytes are moved.
 internal fn Memory.keep_marks(edit self, edit kept: [Size]) {
+  require kept.size < 2 or kept[1] >= @start_size
   proved require kept.size >= 1 and kept[0] == 0 and are_marks(kept, @past.size)
-  claim kept[0] == 0 and are_marks(kept, @past.size) and kept[kept.size - 1] == @past.size - 1
+  proved require @capacity >= 2 * page_count(@bytes.size)
+  claim kept[0] == 0 and are_marks(kept, @past.size)
   claim every at in 0..kept.size { @past[kept[at]] == (old @past)[(old kept)[at]] }
+  claim if kept.size == 1 { @log_size <= page_count(@bytes.size) }
 
-  var size = 0
-  for at in 0..kept.size {
-    spec next = if at < kept.size { (old kept)[at] } else { @log_size }
+  var size = @start_size
+  @period += period_step
+  for index in @start_size..(kept.get(1) else @log_size) {
+    page = @entries[index].page
+    if is_flagged(@stamps[page]) { continue }
+    @stamps[page] = 1
+    @entries.swap(size, index)
+    size += 1
+  }
 
-    invariant size <= next
-      and @entries.size == old @entries.size
-      and @stamps.size == old @stamps.size
-    invariant every k in at..kept.size { kept[k] == (old kept)[k] }
-    invariant kept[0] == 0 and are_marks(kept[..at], size + 1)
-    invariant if at > 0 {
-      kept[at - 1] <= (old kept)[at - 1]
-        and size - kept[at - 1] == @stamps.count(stamp => stamp == @period)
-    }
-
-    invariant every k in 0..at {
-      is_merged(@entries, kept[k], size, old @entries, (old kept)[k], next, @log_size)
-    }
-
+  @start_size = size
+  for at in 1..kept.size {
     end = if at + 1 < kept.size { kept[at + 1] } else { @log_size }
     start = replace(edit kept[at], size)
-    @period += 1
+    @period += period_step
     for index in start..end {
-      invariant kept[at] <= size <= index
-        and @entries.size == old @entries.size
-        and @stamps.size == old @stamps.size
-      invariant size - kept[at] == @stamps.count(stamp => stamp == @period)
-      invariant every i in index..@log_size { @entries[i] == (old @entries)[i] }
-      invariant every stamp in @stamps { stamp <= @period }
-      invariant every page in 0..@stamps.size {
-        (@stamps[page] == @period) == (oldest_copy(@entries, kept[at], size, page) < size)
-      }
-
-      invariant every k in 0..at + 1 {
-        is_merged(@entries, kept[k], size, old @entries, (old kept)[k], index, @log_size)
-      }
-
       page = @entries[index].page
-      if @stamps[page] == @period { continue }
-      @stamps[page] = @period
+      if @stamps[page] >= @period { continue }
+      @stamps[page] = restamped(@stamps[page], @period)
       @entries.swap(size, index)
       size += 1
     }
   }
 
   @log_size = size
-  @past = proof_only(past_up_to(kept[kept.size - 1], @entries, size, @pool, @bytes))
+  @merged_size = size
+  @past =
+    proof_only(past_up_to(max(kept[kept.size - 1], @start_size), @entries, size, @pool, @bytes))
 }

@@ -38,17 +38,26 @@ test "an empty write saves nothing, even at the end of memory" {
 }
 
 test "merging frees the newer copy of a page, and its slot is used again" {
-  var memory = Memory.new(numbered(512), 2), marks: List<Size> = [0]
+  var memory = Memory.new(numbered(512), 4), marks: List<Size> = [0]
   memory.write(0, 9)
   _ = memory.begin_period()
   memory.write(1, 9)
   memory.keep_marks(edit marks)
   expect memory.log_size == 1
-  memory.write(2, 9)
   memory.write(256, 9)
-  expect memory.log_size == 2
+  expect memory.log_size == 2 and memory.pool.size == 512
   memory.undo_to(0)
   expect memory.bytes == numbered(512)
+}
+
+test "a page that the start had before it was undone is kept by the next merge" {
+  var memory = Memory.new(numbered(512), 4), marks: List<Size> = [0]
+  for _ in 0..2 {
+    memory.write(0, 9)
+    memory.keep_marks(edit marks)
+    memory.undo_to(0)
+    expect memory.bytes == numbered(512)
+  }
 }
 
 const test_size = 1000

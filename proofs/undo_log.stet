@@ -17,6 +17,20 @@ spec fn has_own_slots(entries: [Entry], pages: Int) -> Bool {
   }
 }
 
+// No stamp is from a later period than this one.
+spec fn are_stamps(stamps: [Int], period: Int) -> Bool {
+  every stamp in stamps { 0 <= stamp < period + period_step }
+}
+
+// The first `size` entries are one for each page that's flagged.
+spec fn has_flags(stamps: [Int], entries: [Entry], size: Int) -> Bool {
+  0 <= size <= entries.size
+    and size == stamps.count(stamp => is_flagged(stamp))
+    and every page in 0..stamps.size {
+      is_flagged(stamps[page]) == (oldest_copy(entries, 0, size, page) < size)
+    }
+}
+
 // The first entry in `from..to` that's for the page, or `to` if there's none.
 spec fn oldest_copy(entries: [Entry], from: Int, to: Int, page: Int) -> Int {
   opaque
@@ -103,6 +117,8 @@ internal fn Memory.duplicate(self) -> Memory {
     period: @period,
     entries: @entries,
     log_size: @log_size,
+    start_size: @start_size,
+    merged_size: @merged_size,
     pool: @pool,
     capacity: @capacity,
     seal: @seal,

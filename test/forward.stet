@@ -1,4 +1,5 @@
 // Times running forward, which mustn't keep paying for the history that has been kept.
+import bytes
 import random
 import rewind { Engine, Machine, Memory }
 
@@ -15,7 +16,7 @@ Clearer is Machine {
 
   fn is_halted(self) -> Bool { false }
   fn call_depth(self) -> Int { 0 }
-  fn size_in_bytes(self) -> Size { 16 }
+  fn size_in_bytes(self) -> Size { bytes.memory_size(self) else panic("it can be measured") }
 }
 
 fn zeros(size: Size) -> List<u8> { List.filled(size, u8(0)) }
@@ -80,7 +81,7 @@ fn check_smallest_budget() {
 // Pages that were written long ago cost nothing more, however many they are, whenever they were
 // written and whatever the budget. So a run takes about as long as its busy and quiet parts alone.
 fn check_old_pages() {
-  (memory_size, smallest, count, interval) = (16 << 20, 36_175_968, 4_000_000, 100)
+  (memory_size, smallest, count, interval) = (16 << 20, 36_176_000, 4_000_000, 100)
   var rng = random.new(1)
   for spare_bits in 8..=26 {
     for _ in 0..8 {
