@@ -19,6 +19,20 @@ Clearer is Machine {
   fn size_in_bytes(self) -> Size { bytes.memory_size(self) else panic("it can be measured") }
 }
 
+// Instruction k stores one byte of the video RAM, which says how often it has been filled.
+data Painter<n> { count: Int = 0, video: [u8; n] = [0; n] }
+
+Painter<n> is Machine {
+  inline fn step(edit self, edit _memory: Memory) {
+    @video[@count % n] = u8.wrap(1 + @count / n)
+    @count += 1
+  }
+
+  fn is_halted(self) -> Bool { false }
+  fn call_depth(self) -> Int { 0 }
+  fn size_in_bytes(self) -> Size { bytes.memory_size(self) else panic("it can be measured") }
+}
+
 fn zeros(size: Size) -> List<u8> { List.filled(size, u8(0)) }
 
 fn time_run<M: Machine>(
@@ -101,7 +115,23 @@ fn check_old_pages() {
   }
 }
 
+fn check_large_machine(budget: Size) {
+  check_time(
+    "a machine of 1 MiB, with a budget of {budget}",
+    () => time_run(Painter<1_048_576> {}, 64 << 10, budget, 100_000_000),
+    () => 5s,
+  )
+
+  var engine = Engine.new(Painter<1_048_576> {}, zeros(64 << 10), budget)
+  engine.run(100_000_000)
+  if engine.machine.video[0] != 96 { panic("the run went astray") }
+  engine.go_to(50_000_000)
+  if engine.machine.video[0] != 48 { panic("the move back went astray") }
+}
+
 fn main() {
+  check_large_machine(36_000_000)
+  check_large_machine(144_000_000)
   check_old_pages()
   check_tight_budgets()
   check_smallest_budget()
