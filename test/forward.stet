@@ -129,7 +129,37 @@ fn check_large_machine(budget: Size) {
   if engine.machine.video[0] != 48 { panic("the move back went astray") }
 }
 
+// Copies a machine `count` times, into each place in turn that a budget has room for.
+fn time_copies<n>(machine: Painter<n>, budget: Size, count: Size) -> Duration {
+  var copies = List<Painter<n>>()
+  room = budget / n
+  copies.reserve_exact(room)
+  start = Clock.monotonic()
+  for at in 0..count {
+    if at < room { copies.push(machine) } else { copies[at % room] = machine }
+  }
+
+  elapsed = Clock.monotonic() - start
+  if copies.any(each_copy => each_copy.count != machine.count) { panic("a copy went astray") }
+  elapsed
+}
+
+// Whatever the machine's size and the budget, a checkpoint costs about as much as a copy.
+fn check_checkpoint_cost<n>(machine: Painter<n>) {
+  count = (1 << 30) / n
+  for times in [3, 5, 8, 16, 32, 64, 128, 256] {
+    check_time(
+      "{count} checkpoints of {n} bytes, with a budget of {times} times that",
+      () => time_run(machine, 0, times * n, count, interval: 1),
+      () => time_copies(machine, times * n, count) * 4,
+    )
+  }
+}
+
 fn main() {
+  check_checkpoint_cost(Painter<32_768> {})
+  check_checkpoint_cost(Painter<200_000> {})
+  check_checkpoint_cost(Painter<1_048_576> {})
   check_large_machine(36_000_000)
   check_large_machine(144_000_000)
   check_old_pages()
