@@ -125,9 +125,11 @@ To find out which keys matter, turn one into a harmless key with `change_input`,
 **A new value may halt the machine sooner.** The change is still made. If the halt is before your position, you're left at the halt, and get `:changed(:halted)`. Otherwise a later move returns `:halted` there. Either way, the present and the inputs beyond the halt stay, though no move reaches them, and `send` is refused. Change the input back to have the whole run again, or call `forget_future` to drop them.
 
 ## Budget and speed
-The budget is reserved at once, and covers everything but the live machine and its memory. **A budget that the system can't reserve ends the program when the engine is made,** so don't pass a huge one to mean "no limit". The allocator may round it up by some 11 KB, which history never uses. It relies on your `size_in_bytes`.
+The budget is reserved at once, and covers everything but the live machine and its memory. **A budget that the system can't reserve ends the program when the engine is made,** so don't pass a huge one to mean "no limit". The allocator may round it up by some 13 KB, which history never uses. It relies on your `size_in_bytes`.
 
 The room for inputs comes out of the budget first, at 16 bytes each. In the rest of this section, "the budget" is what's left. That has to be about 2.2 times the memory's size, and **it takes 16 times or more to keep moves back quick.**
+
+At any budget, running forward takes time for the instructions, the pages that they write and the new checkpoints, and not for the history that's kept. Thinning comes in batches, so that's true of a run and not of each call. **Each checkpoint copies your machine once,** and a move back copies it back. For a machine of 1 MiB that was measured at about 0.1 ms, which is 10 ns an instruction at the default interval. To pay less, lengthen the interval, or keep the large state in the memory, where only the pages that are written get copied.
 
 A move back replays from the last checkpoint that isn't after its target. At any budget, that's less than one interval if it doesn't go past the newest checkpoint. Beyond that, it depends on the budget, and grows slowly with the length of the run. Here is the most that a move was measured to replay after a straight run, as a multiple of its distance, for a machine that rewrites all its memory in every interval. If you went back and forth on the way, allow twice as much. The distance is counted from the furthest position that you've reached, even if you've since forgotten it, plus one interval.
 
@@ -184,6 +186,7 @@ The proofs compare the engine with a *plain run*: your machine stepping forward 
 **Only tested**
 - The engine's count of what each page, checkpoint and input takes is right, and `history_size()` adds those up. test/heap.stet measures the heap of a built program, and checks that it's within 16 KiB of the budget or under it, and never grows. Nothing checks your `size_in_bytes`.
 - A move replays only from the checkpoint before its target, and `run_back_to_entry` only the gap that has the call. A change replays only from the checkpoint before its input, and only if that was already taken. The tests count the instructions that really run.
+- Running forward doesn't pay for old pages, down to the smallest budget, and a checkpoint costs about one copy of the machine. test/forward.stet times them, with memories up to 256 MiB and machines up to 1 MiB.
 - A short move is quick with a million inputs, and so is finding one to change. test/million.stet times them.
 - The table of how much a move back replays, for a machine that rewrites all its memory, on a straight run, a walk back from its end, and zigzags. The column for a million intervals is tested with one size of machine, and no zigzags.
 

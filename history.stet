@@ -19,8 +19,10 @@ type Checkpoint {
 // The checkpoints are in order of position, and the first is the start.
 internal type History<M: Machine> {
   checkpoints: List<Checkpoint>,
-  // Each checkpoint's registers. Inside a Checkpoint, they could be padded beyond what's charged.
+  // The checkpoints' registers, in no order. They can be large, so they're never moved.
   machines: List<M>,
+  // Where each checkpoint's registers are in `machines`, and after those, the free places.
+  slots: List<Size>,
   // Where each checkpoint's pages begin in the undo log. They end where the next one's begin.
   marks: List<Size>,
   // Whether a checkpoint has been dropped since the log was last merged.
@@ -29,10 +31,11 @@ internal type History<M: Machine> {
   internal readonly capacity: Size,
 }
   claim 1 <= @checkpoints.size <= @capacity and @capacity >= 2
-  claim @machines.size == @checkpoints.size and @marks.size == @checkpoints.size
+  claim @marks.size == @checkpoints.size and @checkpoints.size <= @slots.size <= @capacity
+  claim @machines.size == @slots.size and are_slots(@slots)
 
   // The start is never dropped or replaced.
-  claim @checkpoints[0].position == 0 and @marks[0] == 0
+  claim @checkpoints[0].position == 0 and @marks[0] == 0 and @slots[0] == 0
   claim every method { identical(@machines[0], (old @machines)[0]) }
   claim every method { @capacity == old @capacity }
 
@@ -45,14 +48,19 @@ internal fn History.new(machine: M, capacity: Size) -> History<M> {
   claim result.capacity == capacity and identical(result.machines[0], machine)
   claim result.checkpoints.size == 1 and result.checkpoints[0].lowest_depth == machine.call_depth()
 
-  var checkpoints = List<Checkpoint>(), machines = List<M>(), marks = List<Size>()
+  var checkpoints = List<Checkpoint>()
+  var machines = List<M>()
+  var slots = List<Size>()
+  var marks = List<Size>()
   checkpoints.reserve_exact(capacity)
   machines.reserve_exact(capacity)
+  slots.reserve_exact(capacity)
   marks.reserve_exact(capacity)
   checkpoints.push(Checkpoint { position: 0, lowest_depth: machine.call_depth() })
   machines.push(machine)
+  slots.push(0)
   marks.push(0)
-  History { checkpoints, machines, marks, needs_merge: false, capacity }
+  History { checkpoints, machines, slots, marks, needs_merge: false, capacity }
 }
 
 internal fn History.size(self) -> Size { @checkpoints.size }
@@ -82,8 +90,14 @@ internal fn History.add(edit self, position: Size, machine: M, edit memory: Memo
   claim memory.bytes == old memory.bytes and memory.past[0] == (old memory.past)[0]
 
   if not @has_room(memory) { @thin(position, edit memory) }
+  if @slots.get(@checkpoints.size) is some(slot) {
+    @machines[slot] = machine
+  } else {
+    @slots.push(@machines.size)
+    @machines.push(machine)
+  }
+
   @checkpoints.push(Checkpoint { position, lowest_depth: machine.call_depth() })
-  @machines.push(machine)
   @marks.push(memory.begin_period())
 }
 
@@ -106,16 +120,15 @@ internal fn History.restore(edit self, target: Size, edit machine: M, edit memor
   claim result <= target
   claim @checkpoints.last() is some(last)
     and result == last.position
-    and identical(machine, @machines[@machines.size - 1])
+    and identical(machine, @machines[@slots[@checkpoints.size - 1]])
   claim @checkpoints.size == (old @checkpoints).size
     or (old @checkpoints)[@checkpoints.size].position > target
 
   count = @checkpoints.partition_point(checkpoint => checkpoint.position <= target)
   @checkpoints.truncate(count)
-  @machines.truncate(count)
   @marks.truncate(count)
   edit checkpoint = @checkpoints[count - 1]
-  machine = @machines[count - 1]
+  machine = @machines[@slots[count - 1]]
   checkpoint.lowest_depth = machine.call_depth()
   memory.undo_to(@marks[count - 1])
   checkpoint.position
@@ -249,7 +262,7 @@ fn History.drop_crowded(edit self, now: Size, density: Int) {
     invariant 1 <= kept <= at and (kept < at or @marks == old @marks)
     invariant every i in at..@checkpoints.size {
       identical(@checkpoints[i], (old @checkpoints)[i])
-        and identical(@machines[i], (old @machines)[i])
+        and @slots[i] == (old @slots)[i]
         and @marks[i] == (old @marks)[i]
     }
 
@@ -267,13 +280,12 @@ fn History.drop_crowded(edit self, now: Size, density: Int) {
     }
 
     @checkpoints[kept] = @checkpoints[at]
-    @machines[kept] = @machines[at]
+    @slots.swap(kept, at)
     @marks[kept] = @marks[at]
     kept += 1
   }
 
   @checkpoints.truncate(kept)
-  @machines.truncate(kept)
   @marks.truncate(kept)
 }
 

@@ -15,6 +15,7 @@ fn is_charged_enough<M: Machine>(machine: M) -> Bool {
   sizes = Sizes { memory: 0, machine: machine.size_in_bytes() }
   size_in_list(history.checkpoints[0])
       + size_in_list(history.machines[0])
+      + size_in_list(history.slots[0])
       + size_in_list(history.marks[0])
     <= sizes.cost(Room { pages: 0, checkpoints: 1 })
 }

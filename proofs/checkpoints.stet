@@ -3,6 +3,13 @@ part of history
 
 internal spec fn History.newest(self) -> Int { @checkpoints[@checkpoints.size - 1].position }
 
+// Each place for registers is listed once.
+spec fn are_slots(slots: [Size]) -> Bool {
+  every j in 0..slots.size {
+    slots[j] < slots.size and every i in 0..j { slots[i] != slots[j] }
+  }
+}
+
 // The memory can go back to each checkpoint's mark, and is in the newest one's period. It has room
 // for two copies of each page.
 internal spec fn History.fits(self, memory: Memory) -> Bool {
@@ -15,7 +22,7 @@ internal spec fn History.fits(self, memory: Memory) -> Bool {
 internal spec fn History.state(self, at: Int, memory: Memory) -> State<M> {
   require 0 <= at < @checkpoints.size
 
-  State { machine: @machines[at], bytes: memory.past.get(@marks[at]) else [] }
+  State { machine: @machines[@slots[at]], bytes: memory.past.get(@marks[at]) else [] }
 }
 
 // Each checkpoint has the state that the run of `script` has at its position.
@@ -42,11 +49,11 @@ spec fn covers<M: Machine>(checkpoint: Checkpoint, script: Script<M>, end: Int) 
 
 // This checkpoint is one that the history `was` had, with the same registers and mark.
 spec fn History.is_kept_from(self, at: Int, was: History<M>) -> Bool {
-  require 0 <= at < @checkpoints.size and at < @machines.size and at < @marks.size
+  require 0 <= at < @checkpoints.size and at < @slots.size and at < @marks.size
 
   any from in 0..was.checkpoints.size {
     @checkpoints[at].position == was.checkpoints[from].position
-      and identical(@machines[at], was.machines[from])
+      and @slots[at] == was.slots[from]
       and @marks[at] == was.marks[from]
   }
 }

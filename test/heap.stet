@@ -4,7 +4,7 @@ import rewind { Engine, Machine, Memory }
 import runtime
 import tasks
 
-// The allocator rounds up each of the budget's seven blocks. The most that was seen is 11 KB in
+// The allocator rounds up each of the budget's eight blocks. The most that was seen is 13 KB in
 // all.
 const rounding = 16 << 10
 
