@@ -84,6 +84,24 @@ test "README.md's limit holds after going two steps forward and one back all the
   check_zigzag(Row.short_16, 2048, 64, back: 1, gain: 1)
 }
 
+test "a walk back is within README.md's limit after a run that's shorter than it names" {
+  set_time_limit(300s)
+  length = each(825_000, 856_000, 1_000_000)
+  var engine = Engine.new(Sweeper { pages: 8, size: 64 }, zeros(8), 32_768, 1)
+  engine.run(length)
+  for _ in 0..20_000 { engine.step_back() }
+  expect engine.position == length - 20_000
+  expect steps_run(engine.memory) - length <= Row.long_16.walk * 20_000
+}
+
+test "a move back is within README.md's limit for a machine that writes in bursts" {
+  machine = Sweeper { pages: 8, size: 64, burst: 20, pause: 10 }
+  var engine = Engine.new(machine, zeros(8), 32_768, 1)
+  engine.run(13_393)
+  engine.go_to(13_065)
+  expect steps_run(engine.memory) - 13_393 <= 3290
+}
+
 type ShortRow = Row where it.length == 20_000
 type Pages = Int where 0 <= it <= 16
 type MachineSize = Int where 0 <= it <= 2000

@@ -3,14 +3,18 @@ import rewind { Machine, Memory }
 import ../memory { count_step }
 
 // Writes to each of its first `pages` pages in every step, which is the worst case for the budget.
+// With a `pause`, it only does so for `burst` steps at a time, and then writes nothing for that many.
 // It asks to be charged `size` bytes, so it can stand in for a larger machine.
-pub data Sweeper { pages: Size, count: u8 = 0, size: u32 = 16 }
+pub data Sweeper { pages: Size, count: Int = 0, size: u32 = 16, burst: Size = 1, pause: Size = 0 }
 
 pub Sweeper is Machine {
   fn step(edit self, edit memory: Memory) {
     count_step(edit memory)
-    @count = @count +% 1
-    for page in 0..@pages { memory.write(page * 256, @count) }
+    is_writing = @count % (@burst + @pause) < @burst
+    @count += 1
+    if is_writing {
+      for page in 0..@pages { memory.write(page * 256, u8.wrap(@count)) }
+    }
   }
 
   fn is_halted(self) -> Bool { false }
