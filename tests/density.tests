@@ -1,6 +1,5 @@
-// Checks README.md's table of how much a move back replays, at each budget that it lists. The
-// machine rewrites all its memory between checkpoints. An interval is one instruction here, since
-// thinning only depends on the number of intervals.
+// Checks README.md's table of how much a move back replays, at each budget that it lists. An
+// interval is one instruction here, since thinning only depends on the number of intervals.
 import rewind { Engine }
 import ../memory { steps_run }
 import ./sweeper { Sweeper, zeros }
@@ -22,8 +21,20 @@ fn base_size(machine: Sweeper, memory_size: Size) -> Int {
   if machine.size <= 64 { max(memory, 2048) } else { 2 * (memory + max(machine.size, 1024)) }
 }
 
-fn engine_for(row: Row, memory_size: Size, machine_size: Size) -> Engine<Sweeper> {
-  machine = Sweeper { pages: memory_size.ceil_div(256), size: u32(machine_size) }
+type Burst = Int where 1 <= it <= 300
+type Pause = Int where 0 <= it <= 300
+
+// Without a pause, the machine rewrites all its memory between checkpoints.
+type Rhythm { burst: Burst = 1, pause: Pause = 0 }
+
+fn engine_for(row: Row, memory_size: Size, machine_size: Size, rhythm: Rhythm) -> Engine<Sweeper> {
+  machine = Sweeper {
+    pages: memory_size.ceil_div(256),
+    size: u32(machine_size),
+    burst: rhythm.burst,
+    pause: rhythm.pause,
+  }
+
   budget = row.times * base_size(machine, memory_size)
   Engine.new(machine, List.filled(memory_size, u8(0)), budget, 1)
 }
@@ -36,7 +47,7 @@ fn is_dense(checkpoints: [Size], furthest: Int, jump: Int) -> Bool {
 }
 
 fn check_row(row: Row, memory_size: Size, machine_size: Size) {
-  var engine = engine_for(row, memory_size, machine_size)
+  var engine = engine_for(row, memory_size, machine_size, Rhythm {})
   for _ in 0..row.length {
     engine.step()
     expect is_dense(engine.checkpoints(), engine.position, row.jump)
@@ -50,14 +61,20 @@ fn check_row(row: Row, memory_size: Size, machine_size: Size) {
 }
 
 // Gets to the end of the run by going `back + gain` forward and then `back` back, over and over.
-// README.md allows such a run twice what its table says.
-fn check_zigzag(row: Row, memory_size: Size, machine_size: Size, back: Size, gain: Size) {
-  var engine = engine_for(row, memory_size, machine_size), furthest = 0
+fn check_zigzag(
+  row: Row,
+  memory_size: Size,
+  machine_size: Size,
+  back: Size,
+  gain: Size,
+  rhythm: Rhythm = Rhythm {},
+) {
+  var engine = engine_for(row, memory_size, machine_size, rhythm), furthest = 0
   while engine.position + back + gain <= row.length {
     for _ in 0..back + gain {
       engine.step()
       furthest = max(furthest, engine.position)
-      expect is_dense(engine.checkpoints(), furthest, 2 * row.jump)
+      expect is_dense(engine.checkpoints(), furthest, row.jump)
     }
 
     engine.go_to(furthest - back)
@@ -119,10 +136,15 @@ test "README.md's table holds for any sizes" (setup: Setup) {
   check_row(setup.row, setup.pages * 256 + setup.rest, each(64, setup.machine_size))
 }
 
-test "README.md's limit holds for any zigzag" (setup: Setup, gain: Gain, times: Times) {
+test "README.md's limit holds for any zigzag and any bursts" (
+  setup: Setup,
+  gain: Gain,
+  times: Times,
+  rhythm: Rhythm,
+) {
   set_time_limit(300s)
   memory_size = setup.pages * 256 + setup.rest
-  check_zigzag(setup.row, memory_size, each(64, setup.machine_size), gain * times, gain)
+  check_zigzag(setup.row, memory_size, each(64, setup.machine_size), gain * times, gain, rhythm)
 }
 
 test "at the smallest budget, a move back is quick as far as the newest checkpoint" {

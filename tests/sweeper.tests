@@ -3,8 +3,8 @@ import rewind { Machine, Memory }
 import ../memory { count_step }
 
 // Writes to each of its first `pages` pages in every step, which is the worst case for the budget.
-// With a `pause`, it only does so for `burst` steps at a time, and then writes nothing for that many.
-// It asks to be charged `size` bytes, so it can stand in for a larger machine.
+// With a `pause`, it only does so for `burst` steps at a time, and then writes nothing for that
+// many. It asks to be charged `size` bytes, so it can stand in for a larger machine.
 pub data Sweeper { pages: Size, count: Int = 0, size: u32 = 16, burst: Size = 1, pause: Size = 0 }
 
 pub Sweeper is Machine {

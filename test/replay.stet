@@ -1,0 +1,102 @@
+// Checks README.md's limits on replaying, for runs of any length and many ways of writing. There
+// are too many long runs for a test. An argument gives the number of runs for each limit.
+import random
+import rewind { Engine, Machine, Memory }
+
+const pages = 8
+
+// With a budget of `times` the memory's size or more, and a run of up to `length` intervals, one
+// move back replays at most `jump` times its distance, and a walk at most `walk` times.
+table Limit | times: Size | length: Size | jump: Int | walk: Int {
+  short_16  | 16          | 20_000       | 10        | 15
+  short_32  | 32          | 20_000       | 2         | 6
+  short_64  | 64          | 20_000       | 1         | 4
+  long_16   | 16          | 1_000_000    | 40        | 30
+  long_32   | 32          | 1_000_000    | 4         | 9
+  long_64   | 64          | 1_000_000    | 1         | 5
+}
+
+// Which pages a machine writes. `erratic` writes a random run of them, and draws again after
+// `span`.
+type Habit = steady | bursts(Size, Size) | erratic(Size)
+
+data Writer { habit: Habit, count: Int = 0 }
+
+Writer is Machine {
+  inline fn step(edit self, edit memory: Memory) {
+    (first, count) = match @habit {
+      :steady => (0, pages)
+      :bursts(burst, pause) => (0, if @count % (burst + pause) < burst { pages } else { 0 })
+      :erratic(span) => {
+        var rng = random.new(u64((span << 32) + @count / span))
+        (rng.below(pages), rng.below(pages + 1))
+      }
+    }
+
+    for page in first..first + count { memory.write(page % pages * 256, 1) }
+    @count += 1
+  }
+
+  fn is_halted(self) -> Bool { false }
+  fn call_depth(self) -> Int { 0 }
+  fn size_in_bytes(self) -> Size { 64 }
+}
+
+fn draw_span(edit rng: random.Rng) -> Size { 1 + rng.below(1 << rng.below(14)) }
+
+fn draw_habit(edit rng: random.Rng) -> Habit {
+  match rng.below(4) {
+    0 => :steady
+    1 => :erratic(draw_span(edit rng))
+    else => :bursts(draw_span(edit rng), draw_span(edit rng))
+  }
+}
+
+// The most that was replayed, as a multiple of the distance.
+data Worst { jump: F64 = 0.0, walk: F64 = 0.0 }
+
+// A move replays from the checkpoint before its target, so a gap's last position is its worst.
+fn Worst.note_gaps(edit self, checkpoints: [Size], furthest: Size) {
+  for at in 1..checkpoints.size {
+    target = checkpoints[at] - 1
+    @jump = max(@jump, F64(target - checkpoints[at - 1]) / F64(furthest - target + 1))
+  }
+}
+
+fn Worst.note_run(edit self, habit: Habit, budget: Size, length: Size) {
+  var engine = Engine.new(Writer { habit }, List.filled(pages * 256, u8(0)), budget, 1)
+  for _ in 0..length {
+    engine.step()
+    @note_gaps(engine.checkpoints(), engine.position)
+  }
+
+  var replayed = 0
+  for distance in 1..=min(length, 20_000) {
+    checkpoints = engine.checkpoints()
+    @note_gaps(checkpoints, length)
+    engine.step_back()
+    replayed += engine.position - checkpoints[checkpoints.size - 2]
+    @walk = max(@walk, F64(replayed) / F64(distance + 1))
+  }
+}
+
+fn main() {
+  runs = Env.args().first()?.to_int() else 20
+  for limit in Limit.all {
+    var rng = random.new(1), worst = Worst {}
+    for _ in 0..runs {
+      least = limit.times * pages * 256
+      budget = least + rng.below(least >> rng.below(15))
+      worst.note_run(
+        draw_habit(edit rng),
+        budget,
+        limit.length - rng.below(limit.length >> rng.below(4)),
+      )
+    }
+
+    Console.print("{limit}: a move {worst.jump.to_fixed(1)}, and a walk {worst.walk.to_fixed(1)}")
+    if worst.jump > F64(limit.jump) or worst.walk > F64(limit.walk) {
+      panic("that's over the limit")
+    }
+  }
+}
