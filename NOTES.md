@@ -22,6 +22,7 @@
     program.
 13. At any budget that's accepted, running forward takes time for what I run and write, and not for
     the history that I've kept.
+14. A move or a walk back replays no more than README.md says.
 
 ## Other rules
 - A page is 256 bytes, and the last one may be short. A write counts as changing its page even if

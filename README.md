@@ -129,17 +129,21 @@ The budget is reserved at once, and covers everything but the live machine and i
 
 The room for inputs comes out of the budget first, at 16 bytes each. In the rest of this section, "the budget" is what's left. That has to be about 2.2 times the memory's size, and **it takes 16 times or more to keep moves back quick.**
 
-At any budget, running forward takes time for the instructions, the pages that they write and the new checkpoints, and not for the history that's kept. Thinning comes in batches, so that's true of a run and not of each call. **Each checkpoint copies your machine once,** and a move back copies it back. For a machine of 1 MiB that was measured at about 0.1 ms, which is 10 ns an instruction at the default interval. To pay less, lengthen the interval, or keep the large state in the memory, where only the pages that are written get copied.
+At any budget, running forward takes time for the instructions, the pages that they write and the new checkpoints, and not for the history that's kept. Thinning comes in batches, so that's true of a run and not of each call. **Each checkpoint costs about one copy of your machine,** and so does a move back. For a machine of 1 MiB in a built program, that was measured at about 0.1 ms, which is 10 ns an instruction at the default interval. To pay less, lengthen the interval, or keep the large state in the memory, where only the pages that are written get copied.
 
-A move back replays from the last checkpoint that isn't after its target. At any budget, that's less than one interval if it doesn't go past the newest checkpoint. Beyond that, it depends on the budget, and grows slowly with the length of the run. Here is the most that a move was measured to replay after a straight run, as a multiple of its distance, for a machine that rewrites all its memory in every interval. If you went back and forth on the way, allow twice as much. The distance is counted from the furthest position that you've reached, even if you've since forgotten it, plus one interval.
+A move back replays from the last checkpoint that isn't after its target. At any budget, that's less than one interval if it doesn't go past the newest checkpoint. Beyond that, it depends on the budget, and grows slowly with the length of the run. Here is the most that is replayed, as a multiple of the distance, whatever your machine writes. The distance is counted from the furthest position that you've reached, even if you've since forgotten it, plus one interval.
 
-| Budget, in memory sizes | After 20,000 intervals | After a million |
-|-|-|-|
-| 16 | 10 times | 40 times |
-| 32 | 2 times | 4 times |
-| 64 | once | once |
+| Budget, in memory sizes | One move, in a run of up to 20,000 intervals | Up to a million | A walk, in a run of up to 20,000 intervals | Up to a million |
+|-|-|-|-|-|
+| 16 or more | 10 times | 40 times | 15 times | 30 times |
+| 32 or more | 2 times | 4 times | 6 times | 9 times |
+| 64 or more | once | once | 4 times | 5 times |
 
-At those budgets, replaying a thinned gap leaves checkpoints behind that are dense near the target. So walking back through 20,000 intervals of a straight run, one at a time, replays at most 10 times that many at a budget of 16, or 20 times after the longer run.
+**The limits for one move** hold even if you went back and forth on the way. They follow from the rule for thinning, as spacing.stet explains, but that's tested and not proved. A backward search also runs once through each gap that it searches.
+
+**A walk** goes back from the end of a straight run, by an interval or less at a time, for up to 20,000 intervals in all. Its limit is for all its moves together, and each move may add less than one interval to that. Replaying a thinned gap leaves checkpoints behind that are dense near the target, so most of those moves are quick.
+
+**The limits for a walk are only measured,** and then raised by a margin. That was on 500 runs for each limit, of random lengths, with a machine of 64 bytes and 2 KiB of memory, which leaves about the least room. It rewrote all its memory in every interval, or did so in bursts, or wrote random pages. The worst walks replayed 11 and 22 times their distance at a budget of 16, 4.8 and 7.2 times at 32, and 3 and 3.9 times at 64. To repeat that, run `stet build test/replay.stet -o tmp/replay && tmp/replay 500`.
 
 For these budgets, round the memory's size up to whole pages of 256 bytes, and count one under 2 KiB as 2 KiB. If your machine's `size_in_bytes` is over 64, add it to the memory's size, as at least 1 KiB, and double the budget.
 
@@ -188,6 +192,6 @@ The proofs compare the engine with a *plain run*: your machine stepping forward 
 - A move replays only from the checkpoint before its target, and `run_back_to_entry` only the gap that has the call. A change replays only from the checkpoint before its input, and only if that was already taken. The tests count the instructions that really run.
 - Running forward doesn't pay for old pages, down to the smallest budget, and a checkpoint costs about one copy of the machine. test/forward.stet times them, with memories up to 256 MiB and machines up to 1 MiB.
 - A short move is quick with a million inputs, and so is finding one to change. test/million.stet times them.
-- The table of how much a move back replays, for a machine that rewrites all its memory, on a straight run, a walk back from its end, and zigzags. The column for a million intervals is tested with one size of machine, and no zigzags.
+- The table of how much is replayed. One move is tested at every position of straight runs and zigzags, with and without bursts. The columns for a million intervals are tested with one size of machine, and no zigzags, and so are walks after bursts.
 
 The tests also compare generated moves, inputs and changes with a whole copy of every state, down to the smallest budget.

@@ -6,9 +6,7 @@ part proofs/checkpoints
 import ./machine { Machine }
 import ./memory { Memory, are_marks, page_count }
 import ./plain { Script, State, agree_before, depth_at, is_on_run, share_past, state_at, stays_in }
-
-// A density is in these fractions of 1, since a tight budget needs gaps far wider than their age.
-const density_unit = 4096
+import ./spacing { Spacing }
 
 type Checkpoint {
   position: Size,
@@ -27,6 +25,7 @@ internal type History<M: Machine> {
   marks: List<Size>,
   // Whether a checkpoint has been dropped since the log was last merged.
   needs_merge: Bool,
+  interval: Size,
   // The most checkpoints that the budget has room for.
   internal readonly capacity: Size,
 }
@@ -43,7 +42,7 @@ internal type History<M: Machine> {
     every at in 0..later { @checkpoints[at].position < @checkpoints[later].position }
   }
 
-internal fn History.new(machine: M, capacity: Size) -> History<M> {
+internal fn History.new(machine: M, capacity: Size, interval: Size) -> History<M> {
   require capacity >= 2
   claim result.capacity == capacity and identical(result.machines[0], machine)
   claim result.checkpoints.size == 1 and result.checkpoints[0].lowest_depth == machine.call_depth()
@@ -60,7 +59,7 @@ internal fn History.new(machine: M, capacity: Size) -> History<M> {
   machines.push(machine)
   slots.push(0)
   marks.push(0)
-  History { checkpoints, machines, slots, marks, needs_merge: false, capacity }
+  History { checkpoints, machines, slots, marks, needs_merge: false, interval, capacity }
 }
 
 internal fn History.size(self) -> Size { @checkpoints.size }
@@ -174,6 +173,11 @@ fn History.has_room(self, memory: Memory) -> Bool {
   @checkpoints.size < @capacity and memory.log_size <= page_limit(memory)
 }
 
+// Whether there may be room for only a few checkpoints. No budget in README.md's table is tight.
+fn History.is_tight(self, memory: Memory) -> Bool {
+  @capacity < 10 or page_limit(memory) < 10 * page_count(memory.bytes.size)
+}
+
 // Thinning walks all the checkpoints, so it frees a quarter of their room at once.
 fn History.has_spare_checkpoints(self) -> Bool { 4 * @checkpoints.size <= 3 * @capacity }
 
@@ -204,10 +208,10 @@ fn History.thin(edit self, now: Size, edit memory: Memory) {
   // The budget is full by now, so it has no room for scratch space.
   claim never allocates
 
-  var density = @checkpoints.size * density_unit
-  while density > 0 and not @has_spare_checkpoints() {
-    density = density * 3 / 4
-    @drop_crowded(now, density)
+  var spacing = Spacing.new(@checkpoints.size, @interval, is_tight: @is_tight(memory))
+  while spacing.density > 0 and not @has_spare_checkpoints() {
+    spacing.widen()
+    @drop_crowded(now, spacing)
   }
 
   // A tight budget runs out of checkpoints in every few intervals, however little is written. A
@@ -215,9 +219,9 @@ fn History.thin(edit self, now: Size, edit memory: Memory) {
   if memory.log_size <= page_limit(memory) and not memory.is_worth_merging() { return }
 
   @merge(edit memory)
-  while density > 0 and @checkpoints.size > 1 and not @has_spare_pages(memory) {
-    density = density * 3 / 4
-    @drop_crowded(now, density)
+  while spacing.density > 0 and @checkpoints.size > 1 and not @has_spare_pages(memory) {
+    spacing.widen()
+    @drop_crowded(now, spacing)
     @merge(edit memory)
   }
 }
@@ -229,8 +233,8 @@ fn History.merge(edit self, edit memory: Memory) {
 }
 
 // Drops each checkpoint whose neighbors are close enough together, which is never the start.
-fn History.drop_crowded(edit self, now: Size, density: Int) {
-  claim if density == 0 { @checkpoints.size == 1 }
+fn History.drop_crowded(edit self, now: Size, spacing: Spacing) {
+  claim if spacing.density == 0 { @checkpoints.size == 1 }
   claim @checkpoints.size <= old @checkpoints.size
   claim if @checkpoints.size == old @checkpoints.size { @marks == old @marks }
   claim @newest() <= (old self).newest()
@@ -271,8 +275,9 @@ fn History.drop_crowded(edit self, now: Size, density: Int) {
         and every i in 0..later { @checkpoints[i].position < @checkpoints[later].position }
     }
 
-    gap = gap_end(@checkpoints, at, now) - @checkpoints[kept - 1].position
-    if is_narrow(gap, age: now - @checkpoints[at].position, density) {
+    before = @checkpoints[kept - 1].position
+    after = gap_end(@checkpoints, at, now)
+    if spacing.is_crowded(before, @checkpoints[at].position, after, now) {
       depth = min(@checkpoints[kept - 1].lowest_depth, @checkpoints[at].lowest_depth)
       @checkpoints[kept - 1].lowest_depth = depth
       @needs_merge = true
@@ -287,10 +292,4 @@ fn History.drop_crowded(edit self, now: Size, density: Int) {
 
   @checkpoints.truncate(kept)
   @marks.truncate(kept)
-}
-
-// A gap may be as wide as its age divided by the density. So the replay that it takes to go back is
-// about the same share of the distance, however far that is. At density 0, any gap will do.
-fn is_narrow(gap: Int, age: Size, density: Int) -> Bool {
-  i128(gap) * density <= i128(age) * density_unit
 }

@@ -141,7 +141,7 @@ pub fn Engine.new(
     present: 0,
     interval,
     sizes,
-    history: History.new(machine, room.checkpoints),
+    history: History.new(machine, room.checkpoints, interval),
     recording: Recording.new(room.inputs),
     script,
   }

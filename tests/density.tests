@@ -6,11 +6,12 @@ import ./sweeper { Sweeper, zeros }
 
 // With a budget of `times` the memory's size, and a run of `length`, one move back replays at most
 // `jump` times its distance. Stepping all the way there replays at most `walk` times as much.
+// That's from just that length, and test/replay.stet has README.md's limits for a walk from any.
 table Row  | times: Size | length: Size | jump: Int | walk: Int {
   short_16 | 16          | 20_000       | 10        | 10
   short_32 | 32          | 20_000       | 2         | 5
   short_64 | 64          | 20_000       | 1         | 3
-  long_16  | 16          | 1_000_000    | 40        | 20
+  long_16  | 16          | 1_000_000    | 40        | 30
   long_32  | 32          | 1_000_000    | 4         | 7
   long_64  | 64          | 1_000_000    | 1         | 4
 }
