@@ -87,3 +87,32 @@ test "going back to a thin part of history makes it dense again" {
   engine.go_to(5000)
   expect engine.checkpoints().last_items(3) == [4998, 4999, 5000]
 }
+
+type Pages = Int where 1 <= it <= 40
+type Spare = Int where 0 <= it <= 20
+type Span = Int where 1 <= it <= 40
+type Target = Int where 0 <= it <= 300
+type Bursts { pages: Pages, unwritten: Pages, spare: Spare, burst: Span, pause: Span }
+
+// In a pause, checkpoints run out and are dropped, while their pages stay in the log.
+test "moves are right at a tight budget, between bursts of writes" (
+  setup: Bursts,
+  targets: List<Target>,
+) {
+  size = setup.pages + setup.unwritten
+  budget = size * 552 + 96 + setup.spare * 1136
+  machine = Sweeper { pages: setup.pages, burst: setup.burst, pause: setup.pause }
+  var engine = Engine.new(machine, zeros(size), budget, 1)
+  for target in targets {
+    engine.go_to(target)
+    var written = 0
+    for count in 0..target {
+      if count % (setup.burst + setup.pause) < setup.burst { written = (count + 1) % 256 }
+    }
+
+    expect engine.machine.count == target and engine.history_size() <= budget
+    for page in 0..size {
+      expect engine.memory.bytes[page * 256] == if page < setup.pages { written } else { 0 }
+    }
+  }
+}
