@@ -193,16 +193,7 @@ fn History.has_spare_pages(self, memory: Memory) -> Bool {
 // room, since the start has at most one copy of each page, and the smallest budget holds two.
 fn History.thin(edit self, now: Size, edit memory: Memory) {
   proved require @fits(memory)
-  claim are_marks(@marks, memory.past.size) and @newest() <= (old self).newest()
-  claim memory.past[0] == (old memory.past)[0]
-  claim every script: Script<M> {
-    if (old self).records(script, old memory) { @records(script, memory) }
-  }
-
-  claim every script: Script<M> {
-    if (old self).knows_depths(script, now) { @knows_depths(script, now) }
-  }
-
+  claim @is_thinned_from(old self, memory, old memory, now)
   claim @checkpoints.size < @capacity and memory.log_size <= page_limit(memory)
 
   // The budget is full by now, so it has no room for scratch space.
@@ -210,6 +201,9 @@ fn History.thin(edit self, now: Size, edit memory: Memory) {
 
   var spacing = Spacing.new(@checkpoints.size, @interval, is_tight: @is_tight(memory))
   while spacing.density > 0 and not @has_spare_checkpoints() {
+    invariant @needs_merge or @marks == old @marks
+    invariant @is_thinned_from(old self, memory, old memory, now)
+
     spacing.widen()
     @drop_crowded(now, spacing)
   }
@@ -220,6 +214,11 @@ fn History.thin(edit self, now: Size, edit memory: Memory) {
 
   @merge(edit memory)
   while spacing.density > 0 and @checkpoints.size > 1 and not @has_spare_pages(memory) {
+    invariant if @checkpoints.size == 1 { memory.log_size <= page_limit(memory) }
+    invariant spacing.density > 0 or @checkpoints.size == 1
+    invariant @has_spare_checkpoints()
+    invariant @is_thinned_from(old self, memory, old memory, now)
+
     spacing.widen()
     @drop_crowded(now, spacing)
     @merge(edit memory)
@@ -228,6 +227,14 @@ fn History.thin(edit self, now: Size, edit memory: Memory) {
 
 // Frees the pages that only the dropped checkpoints needed.
 fn History.merge(edit self, edit memory: Memory) {
+  proved require @can_restore(memory)
+  claim @can_restore(memory) and memory.past[0] == (old memory.past)[0]
+  claim if old @needs_merge and @checkpoints.size == 1 { memory.log_size <= page_limit(memory) }
+  claim if not old @needs_merge { memory.log_size == old memory.log_size }
+  claim every script: Script<M> {
+    if (old self).records(script, old memory) { @records(script, memory) }
+  }
+
   if @needs_merge { memory.keep_marks(edit @marks) }
   @needs_merge = false
 }
@@ -236,7 +243,8 @@ fn History.merge(edit self, edit memory: Memory) {
 fn History.drop_crowded(edit self, now: Size, spacing: Spacing) {
   claim if spacing.density == 0 { @checkpoints.size == 1 }
   claim @checkpoints.size <= old @checkpoints.size
-  claim if @checkpoints.size == old @checkpoints.size { @marks == old @marks }
+  claim if @checkpoints.size == old @checkpoints.size { @marks == old @marks } else { @needs_merge }
+  claim if old @needs_merge { @needs_merge }
   claim @newest() <= (old self).newest()
   claim every limit: Int {
     if are_marks(old @marks, limit) { are_marks(@marks, limit) }

@@ -17,9 +17,9 @@ type Entry { page: Size, slot: Size }
 // are even to leave room for that, since the budget has no byte to spare for a flag.
 const period_step = 2
 
-fn is_flagged(stamp: Int) -> Bool { stamp % period_step == 1 }
+fn is_flagged(stamp: Int) -> Bool { stamp & 1 == 1 }
 
-fn restamped(stamp: Int, period: Int) -> Int { period + stamp % period_step }
+fn restamped(stamp: Int, period: Int) -> Int { period + (stamp & 1) }
 
 sealed Unmeasurable
 
@@ -185,7 +185,17 @@ internal fn Memory.undo_to(edit self, mark: Size) {
   }
 
   if mark < @start_size {
-    for index in 0..@start_size { @stamps[@entries[index].page] = 0 }
+    for index in 0..@start_size {
+      invariant @stamps.size == old @stamps.size and are_stamps(@stamps, @period)
+      invariant every page in 0..@stamps.size {
+        if is_flagged(@stamps[page]) {
+          index <= oldest_copy(@entries, 0, @start_size, page) < @start_size
+        }
+      }
+
+      @stamps[@entries[index].page] = 0
+    }
+
     @start_size = 0
   }
 
@@ -217,6 +227,14 @@ internal fn Memory.keep_marks(edit self, edit kept: [Size]) {
   var size = @start_size
   @period += period_step
   for index in @start_size..(kept.get(1) else @log_size) {
+    invariant size <= index
+      and @entries.size == old @entries.size
+      and @stamps.size == old @stamps.size
+    invariant every i in index..@log_size { @entries[i] == (old @entries)[i] }
+    invariant every stamp in @stamps { 0 <= stamp < @period }
+    invariant has_flags(@stamps, @entries, size)
+    invariant is_merged(@entries, 0, size, old @entries, 0, index, @log_size)
+
     page = @entries[index].page
     if is_flagged(@stamps[page]) { continue }
     @stamps[page] = 1
@@ -226,10 +244,45 @@ internal fn Memory.keep_marks(edit self, edit kept: [Size]) {
 
   @start_size = size
   for at in 1..kept.size {
+    spec next = if at < kept.size { (old kept)[at] } else { @log_size }
+
+    invariant @start_size <= size <= next
+      and @entries.size == old @entries.size
+      and @stamps.size == old @stamps.size
+    invariant every i in next..@log_size { @entries[i] == (old @entries)[i] }
+    invariant every k in at..kept.size { kept[k] == (old kept)[k] }
+    invariant kept[0] == 0 and are_marks(kept[..at], size + 1)
+    invariant @period % period_step == 0 and are_stamps(@stamps, @period)
+    invariant has_flags(@stamps, @entries, @start_size)
+    invariant if at == 1 {
+      size == @start_size and every stamp in @stamps { stamp < @period }
+    } else {
+      @start_size <= kept[at - 1] <= (old kept)[at - 1]
+        and size - kept[at - 1] == @stamps.count(stamp => stamp >= @period)
+    }
+
+    invariant every k in 0..at {
+      is_merged(@entries, kept[k], size, old @entries, (old kept)[k], next, @log_size)
+    }
+
     end = if at + 1 < kept.size { kept[at + 1] } else { @log_size }
     start = replace(edit kept[at], size)
     @period += period_step
     for index in start..end {
+      invariant kept[at] <= size <= index
+        and @entries.size == old @entries.size
+        and @stamps.size == old @stamps.size
+      invariant size - kept[at] == @stamps.count(stamp => stamp >= @period)
+      invariant every i in index..@log_size { @entries[i] == (old @entries)[i] }
+      invariant are_stamps(@stamps, @period) and has_flags(@stamps, @entries, @start_size)
+      invariant every page in 0..@stamps.size {
+        (@stamps[page] >= @period) == (oldest_copy(@entries, kept[at], size, page) < size)
+      }
+
+      invariant every k in 0..at + 1 {
+        is_merged(@entries, kept[k], size, old @entries, (old kept)[k], index, @log_size)
+      }
+
       page = @entries[index].page
       if @stamps[page] >= @period { continue }
       @stamps[page] = restamped(@stamps[page], @period)

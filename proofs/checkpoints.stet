@@ -10,12 +10,14 @@ spec fn are_slots(slots: [Size]) -> Bool {
   }
 }
 
-// The memory can go back to each checkpoint's mark, and is in the newest one's period. It has room
-// for two copies of each page.
+// The memory can go back to each checkpoint's mark, and has room for two copies of each page.
+spec fn History.can_restore(self, memory: Memory) -> Bool {
+  are_marks(@marks, memory.past.size) and memory.capacity >= 2 * page_count(memory.bytes.size)
+}
+
+// It's also in the newest checkpoint's period, as it always is outside of thinning.
 internal spec fn History.fits(self, memory: Memory) -> Bool {
-  are_marks(@marks, memory.past.size)
-    and @marks[@marks.size - 1] == memory.past.size - 1
-    and memory.capacity >= 2 * page_count(memory.bytes.size)
+  @can_restore(memory) and @marks[@marks.size - 1] == memory.past.size - 1
 }
 
 // What restoring a checkpoint would give.
@@ -45,6 +47,25 @@ internal spec fn History.knows_depths(self, script: Script<M>, end: Int) -> Bool
 
 spec fn covers<M: Machine>(checkpoint: Checkpoint, script: Script<M>, end: Int) -> Bool {
   stays_in(script, checkpoint.position, end, checkpoint.lowest_depth)
+}
+
+// All that held of the history `was` and its memory still does, though checkpoints may have gone.
+spec fn History.is_thinned_from(
+  self,
+  was: History<M>,
+  memory: Memory,
+  old_memory: Memory,
+  now: Int,
+) -> Bool {
+  @can_restore(memory)
+    and @newest() <= was.newest()
+    and memory.past[0] == old_memory.past[0]
+    and (every script: Script<M> {
+      if was.records(script, old_memory) { @records(script, memory) }
+    })
+    and every script: Script<M> {
+      if was.knows_depths(script, now) { @knows_depths(script, now) }
+    }
 }
 
 // This checkpoint is one that the history `was` had, with the same registers and mark.
