@@ -278,6 +278,7 @@ fn History.drop_crowded(edit self, now: Size, spacing: Spacing) {
         and @marks[i] == (old @marks)[i]
     }
 
+    // The ones that are kept stay in order.
     invariant every later in 0..kept {
       @checkpoints[later].position <= (old @checkpoints)[at - 1].position
         and every i in 0..later { @checkpoints[i].position < @checkpoints[later].position }

@@ -95,6 +95,6 @@ internal proof fn keeps_past<M: Machine>(
   prove every at in 0..now + 1 {
     identical(state_at(was, at), state_at(script, at)) and depth_at(was, at) == depth_at(script, at)
   } by {
-    share_past(was, script, at)
+    share_past(was, script, at)  // An input doesn't change what came before it.
   }
 }
