@@ -46,3 +46,16 @@ test "a move back replays only what's after the checkpoint before its target" {
   engine.go_to(target)
   expect steps_run(engine.memory) == 95 + replayed
 }
+
+test "a count, a limit and a target may each be as large as README.md says" {
+  first = first_state(7, 1300, 100)
+  var engine = Engine.new(first.machine, first.bytes, 1 << 20, 10)
+  engine.run(5)
+  stop = match each(0..3) {
+    0 => engine.run(Size.largest())
+    1 => engine.run_to_breakpoint(Size.largest(), (_, _) => false)
+    else => engine.go_to(1 << 56)
+  }
+
+  expect stop == :halted and engine.position == 100
+}
