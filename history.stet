@@ -201,6 +201,7 @@ fn History.thin(edit self, now: Size, edit memory: Memory) {
 
   var spacing = Spacing.new(@checkpoints.size, @interval, is_tight: @is_tight(memory))
   while spacing.density > 0 and not @has_spare_checkpoints() {
+    decreases spacing.density
     invariant @needs_merge or @marks == old @marks
     invariant @is_thinned_from(old self, memory, old memory, now)
 
@@ -214,6 +215,7 @@ fn History.thin(edit self, now: Size, edit memory: Memory) {
 
   @merge(edit memory)
   while spacing.density > 0 and @checkpoints.size > 1 and not @has_spare_pages(memory) {
+    decreases spacing.density
     invariant if @checkpoints.size == 1 { memory.log_size <= page_limit(memory) }
     invariant spacing.density > 0 or @checkpoints.size == 1
     invariant @has_spare_checkpoints()

@@ -23,6 +23,8 @@ internal fn Spacing.new(count: Size, interval: Size, is_tight: Bool) -> Spacing 
 
 // Lowers the density by a quarter or a third. It stops at each power of two, as those above need.
 internal fn Spacing.widen(edit self) {
+  claim @density < old @density or @density == 0
+
   @density = if @density.is_power_of_two() { @density * 3 / 4 } else { @density * 2 / 3 }
 }
 
