@@ -8,33 +8,31 @@
    an input made the call.
 4. History and inputs together never take more memory than my budget, apart from the allocator's
    rounding, if my `size_in_bytes` isn't too low.
-5. I can always get back to the start, however much has been thinned.
+5. I can always get back to the start, however much has been thinned. A move to a position before
+   the start takes me there too, loses no input, and never ends my program.
 6. A move back replays only from the checkpoint before its target. If the budget that's left after
    the room for inputs is 16 times the memory's size or more, recent checkpoints stay dense. So a
-   short move back is quick even after a long run or a million inputs, within README.md's limits.
-7. An input that was accepted is never lost, moved or taken twice, however much is thinned, until I
-   forget it.
-8. An input that's refused changes nothing, and never ends my program.
-9. Changing one input leaves every other input's position and value as they were.
-10. A change that's refused changes nothing, and never ends my program.
-11. A change that halts the machine before my position is made, and leaves me at the halt.
-12. A move to a position before the start takes me to the start, loses no input, and never ends my
-    program.
-13. At any budget that's accepted, running forward takes time for what I run and write, and not for
+   move or a walk back replays no more than README.md says, and a short one is quick even after a
+   long run or a million inputs.
+7. An input that was accepted is never lost, moved or taken twice until I forget it, however much is
+   thinned. Changing another input leaves its position and its value as they were.
+8. An input or a change that's refused changes nothing, and never ends my program.
+9. A change that halts the machine before my position is made, and leaves me at the halt.
+10. At any budget that's accepted, running forward takes time for what I run and write, and not for
     the history that I've kept.
-14. A move or a walk back replays no more than README.md says.
 
 ## Other rules
-- A page is 256 bytes, and the last one may be short. A write counts as changing its page even if
-  it stores the value that was there.
-- Checkpoints fall on multiples of the interval. The last multiple that was passed always has one.
-- An input counts as one toward the interval, a run's count and a breakpoint's limit.
+- The memory's last page may be short. A write counts as changing its page even if it stores the
+  value that was there.
+- Checkpoints fall on positions that are multiples of the interval. The last multiple that was
+  passed always has one.
 - Nothing is thinned until the pages or the checkpoints run out of room. The budget is split between
   those two and the inputs at the start, so thinning can begin while `history_size()` is well under
   it. Room for inputs that's unused or freed is only for other inputs.
-- A dropped checkpoint's pages may stay in `history_size()` until their room is needed, or until
-  enough new ones are saved to make freeing them worth the time.
-- `history_size()` counts 16 bytes for each recorded input, and nothing for the room that's left.
+- `history_size()` counts each recorded input, and not the room that's left for more. It may count a
+  dropped checkpoint's pages until their room is needed, or until enough new ones are saved to make
+  freeing them worth the time.
+- An input counts as one toward a run's count and a breakpoint's limit.
 - Changing an input that's behind you replays it, even if its value is the same. That can alter
   `checkpoints()` and `history_size()`, as going there and back would.
 - At a function's entry, `run_back_to_entry` stays put. A tail call that leaves the call depth alone
