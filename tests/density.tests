@@ -157,3 +157,12 @@ test "at the smallest budget, a move back is quick as far as the newest checkpoi
     expect steps_run(engine.memory) - before < 100
   }
 }
+
+// This walk replays 98,268 if Spacing ignores that the budget is tight.
+test "a tight budget keeps a walk back to the start short" {
+  var engine = Engine.new(Sweeper { pages: 8, size: 64 }, zeros(8), 4 * 2048, 1)
+  engine.run(1000)
+  expect engine.checkpoints() == [0, 999, 1000] and engine.history_size() == 4704
+  while engine.step_back() {}
+  expect steps_run(engine.memory) - 1000 == 31_930
+}

@@ -1,5 +1,6 @@
 import rewind { Engine, Machine, Memory, Stop }
 import ../memory { count_step, steps_run }
+import ./sweeper { zeros }
 
 // Its memory is a script, in which "(" is a call, ")" is a return, and "." is anything else.
 data Caller { at: Size = 0, end: Size, depth: Int = 0 }
@@ -97,4 +98,29 @@ test "only the gap that has the call is replayed, however long ago that was" {
 
   // The search goes from 20 to 29, and the replay from 20 to 24.
   expect steps_run(engine.memory) == script.size + 9 + 4
+}
+
+// Its call depth can change by more than one in an instruction.
+data Leaper { at: Size = 0 }
+
+const leaper_depths = [0, 0, 2, 2, 1, 1, 4, 2, 2]
+
+Leaper is Machine {
+  fn step(edit self, edit _memory: Memory) { @at += 1 }
+  fn is_halted(self) -> Bool { false }
+  fn call_depth(self) -> Int { leaper_depths[@at] }
+  fn size_in_bytes(self) -> Size { 8 }
+}
+
+test "an instruction that makes several calls is the entry of them all" {
+  var engine = Engine.new(Leaper {}, zeros(1), 1 << 20, each(1, 3, 10_000))
+  engine.run(8)
+  from = each(1..=8)
+  engine.go_to(from)
+  stop = engine.run_back_to_entry()
+  expect (stop, engine.position) == match from {
+    6..=8 => (Stop.arrived, 6)
+    2..=5 => (Stop.arrived, 2)
+    else => (Stop.start, 0)
+  }
 }
