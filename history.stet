@@ -237,7 +237,7 @@ fn History.merge(edit self, edit memory: Memory) {
     if (old self).records(script, old memory) { @records(script, memory) }
   }
 
-  if @needs_merge { memory.keep_marks(edit @marks) }
+  if @needs_merge { memory.merge(edit @marks) }
   @needs_merge = false
 }
 

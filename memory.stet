@@ -19,6 +19,10 @@ const period_step = 2
 
 fn is_flagged(stamp: Int) -> Bool { stamp & 1 == 1 }
 
+fn flagged(stamp: Int) -> Int { unflagged(stamp) + 1 }
+
+fn unflagged(stamp: Int) -> Int { stamp - (stamp & 1) }
+
 fn restamped(stamp: Int, period: Int) -> Int { period + (stamp & 1) }
 
 sealed Unmeasurable
@@ -33,8 +37,9 @@ pub unique type Memory {
   // The first `log_size` entries are the log, oldest first. The rest only hold free slots.
   entries: List<Entry>,
   internal readonly log_size: Size,
-  // The first `start_size` entries are in the start's period, and just their pages are flagged.
-  start_size: Size,
+  // How many of the start's entries a merge has been through. They come first in the log, and just
+  // their pages are flagged. The start's period may have more, which the next merge will flag.
+  flagged_size: Size,
   // How much of the log was already there after the last merge.
   merged_size: Size,
   pool: List<u8>,
@@ -59,7 +64,7 @@ pub unique type Memory {
   }
 
   // Nor does a flag make a merge drop a page that the start doesn't have.
-  claim @start_size < @past.size and has_flags(@stamps, @entries, @start_size)
+  claim @flagged_size < @past.size and has_flags(@stamps, @entries, @flagged_size)
 
   // A period saves each page at most once, and has room to save them all.
   claim @log_size - (@past.size - 1) == @stamps.count(stamp => stamp >= @period)
@@ -91,7 +96,7 @@ internal fn Memory.new(take bytes: List<u8>, capacity: Size) -> Memory {
     period: period_step,
     entries,
     log_size: 0,
-    start_size: 0,
+    flagged_size: 0,
     merged_size: 0,
     pool,
     capacity,
@@ -175,6 +180,10 @@ internal fn Memory.undo_to(edit self, mark: Size) {
   claim @bytes == (old @past)[mark] and @past == (old @past)[..=mark]
   claim never allocates
 
+  // A flag says that the start has a copy of its page, and those copies are about to leave the log.
+  // If it stayed, a later merge would drop the only copy that the page had.
+  if mark < @flagged_size { @clear_flags() }
+
   for index in reverse mark..@log_size {
     invariant every address in 0..@bytes.size {
       @bytes[address] == byte_at(@entries, index, @log_size, @pool, old @bytes, address)
@@ -184,31 +193,35 @@ internal fn Memory.undo_to(edit self, mark: Size) {
     @bytes[at..at + size].copy_from(@pool[saved_at..saved_at + size])
   }
 
-  if mark < @start_size {
-    for index in 0..@start_size {
-      invariant @stamps.size == old @stamps.size and are_stamps(@stamps, @period)
-      invariant every page in 0..@stamps.size {
-        if is_flagged(@stamps[page]) {
-          index <= oldest_copy(@entries, 0, @start_size, page) < @start_size
-        }
-      }
-
-      @stamps[@entries[index].page] = 0
-    }
-
-    @start_size = 0
-  }
-
   @log_size = mark
   @merged_size = min(@merged_size, mark)
   @past = proof_only(@past[..=mark])
   @period += period_step
 }
 
+fn Memory.clear_flags(edit self) {
+  claim @flagged_size == 0
+
+  for index in 0..@flagged_size {
+    invariant @stamps.size == old @stamps.size
+    invariant every page in 0..@stamps.size {
+      unflagged(@stamps[page]) == unflagged((old @stamps)[page])
+        and if is_flagged(@stamps[page]) {
+          index <= oldest_copy(@entries, 0, @flagged_size, page) < @flagged_size
+        }
+    }
+
+    edit stamp = @stamps[@entries[index].page]
+    stamp = unflagged(stamp)
+  }
+
+  @flagged_size = 0
+}
+
 // Whether an eighth of the entries that a merge would walk are new, so that their writes pay for
 // it.
 internal fn Memory.is_worth_merging(self) -> Bool {
-  8 * (@log_size - @merged_size) >= @log_size - @start_size
+  8 * (@log_size - @merged_size) >= @log_size - @flagged_size
 }
 
 // Merges periods, so that only the marks in `kept` are left, and updates those marks. They have to
@@ -216,83 +229,105 @@ internal fn Memory.is_worth_merging(self) -> Bool {
 //
 // A merged period only needs its oldest copy of each page. The other copies' slots become free, and
 // no page's bytes are moved.
-internal fn Memory.keep_marks(edit self, edit kept: [Size]) {
-  require kept.size < 2 or kept[1] >= @start_size
+internal fn Memory.merge(edit self, edit kept: [Size]) {
+  require kept.size < 2 or kept[1] >= @flagged_size
   proved require kept.size >= 1 and kept[0] == 0 and are_marks(kept, @past.size)
   proved require @capacity >= 2 * page_count(@bytes.size)
   claim kept[0] == 0 and are_marks(kept, @past.size)
   claim every at in 0..kept.size { @past[kept[at]] == (old @past)[(old kept)[at]] }
   claim if kept.size == 1 { @log_size <= page_count(@bytes.size) }
 
-  var size = @start_size
+  // No stamp from before the merge may count after it, even if no later period is left.
   @period += period_step
-  for index in @start_size..(kept.get(1) else @log_size) {
-    invariant size <= index
-      and @entries.size == old @entries.size
-      and @stamps.size == old @stamps.size
-    invariant every i in index..@log_size { @entries[i] == (old @entries)[i] }
-    invariant every stamp in @stamps { 0 <= stamp < @period }
-    invariant has_flags(@stamps, @entries, size)
-    invariant is_merged(@entries, 0, size, old @entries, 0, index, @log_size)
 
-    page = @entries[index].page
-    if is_flagged(@stamps[page]) { continue }
-    @stamps[page] = 1
-    @entries.swap(size, index)
-    size += 1
-  }
+  // The start's period only has to take in the entries that it hasn't flagged yet.
+  (seen, start_end) = (@flagged_size, kept.get(1) else @log_size)
+  var size = keep_oldest_copies(edit @entries, edit @stamps, :start, seen, seen, start_end)
+  @flagged_size = size
 
-  @start_size = size
+  // Each later one is made again, as a new period.
   for at in 1..kept.size {
     spec next = if at < kept.size { (old kept)[at] } else { @log_size }
 
-    invariant @start_size <= size <= next
-      and @entries.size == old @entries.size
-      and @stamps.size == old @stamps.size
-    invariant every i in next..@log_size { @entries[i] == (old @entries)[i] }
+    invariant @flagged_size <= size <= next
+      and is_untouched(@entries, old @entries, next, @log_size)
+    invariant @stamps.size == old @stamps.size and has_own_slots(@entries, @stamps.size)
     invariant every k in at..kept.size { kept[k] == (old kept)[k] }
     invariant kept[0] == 0 and are_marks(kept[..at], size + 1)
     invariant @period % period_step == 0 and are_stamps(@stamps, @period)
-    invariant has_flags(@stamps, @entries, @start_size)
+    invariant has_flags(@stamps, @entries, @flagged_size)
     invariant if at == 1 {
-      size == @start_size and every stamp in @stamps { stamp < @period }
+      size == @flagged_size and every stamp in @stamps { stamp < @period }
     } else {
-      @start_size <= kept[at - 1] <= (old kept)[at - 1]
-        and size - kept[at - 1] == @stamps.count(stamp => stamp >= @period)
+      @flagged_size <= kept[at - 1] <= (old kept)[at - 1]
+        and Filling.later(@period, kept[at - 1]).is_shown(@stamps, @entries, size)
     }
 
     invariant every k in 0..at {
       is_merged(@entries, kept[k], size, old @entries, (old kept)[k], next, @log_size)
     }
 
-    end = if at + 1 < kept.size { kept[at + 1] } else { @log_size }
-    start = replace(edit kept[at], size)
+    end = kept.get(at + 1) else @log_size
+    from = replace(edit kept[at], size)
     @period += period_step
-    for index in start..end {
-      invariant kept[at] <= size <= index
-        and @entries.size == old @entries.size
-        and @stamps.size == old @stamps.size
-      invariant size - kept[at] == @stamps.count(stamp => stamp >= @period)
-      invariant every i in index..@log_size { @entries[i] == (old @entries)[i] }
-      invariant are_stamps(@stamps, @period) and has_flags(@stamps, @entries, @start_size)
-      invariant every page in 0..@stamps.size {
-        (@stamps[page] >= @period) == (oldest_copy(@entries, kept[at], size, page) < size)
-      }
-
-      invariant every k in 0..at + 1 {
-        is_merged(@entries, kept[k], size, old @entries, (old kept)[k], index, @log_size)
-      }
-
-      page = @entries[index].page
-      if @stamps[page] >= @period { continue }
-      @stamps[page] = restamped(@stamps[page], @period)
-      @entries.swap(size, index)
-      size += 1
-    }
+    size = keep_oldest_copies(edit @entries, edit @stamps, :later(@period, size), size, from, end)
   }
 
   @log_size = size
   @merged_size = size
   @past =
-    proof_only(past_up_to(max(kept[kept.size - 1], @start_size), @entries, size, @pool, @bytes))
+    proof_only(past_up_to(max(kept[kept.size - 1], @flagged_size), @entries, size, @pool, @bytes))
+}
+
+// The period that a merge is filling. The start's has the pages that are flagged, and a later one
+// has those that are stamped with its number.
+type Filling = start | later(period: Int, mark: Size)
+
+fn Filling.has_page(self, stamp: Int) -> Bool {
+  match self {
+    :start => is_flagged(stamp)
+    :later(period, _) => stamp >= period
+  }
+}
+
+fn Filling.with_page(self, stamp: Int) -> Int {
+  match self {
+    :start => flagged(stamp)
+    :later(period, _) => restamped(stamp, period)
+  }
+}
+
+// Adds to a period, whose entries so far end at `size`, each entry in `from..end` whose page it
+// doesn't have yet. Returns where the period's entries now end.
+inline fn keep_oldest_copies(
+  edit entries: [Entry],
+  edit stamps: [Int],
+  period: Filling,
+  size: Size,
+  from: Size,
+  end: Size,
+) -> Size {
+  proved require period.mark() <= size <= from <= end <= entries.size
+  proved require has_own_slots(entries, stamps.size) and period.is_shown(stamps, entries, size)
+  proved require if period is :later(number, _) { number % period_step == 0 }
+  claim size <= result <= end
+  claim has_own_slots(entries, stamps.size) and period.is_shown(stamps, entries, result)
+  claim has_added(entries, old entries, period.mark(), size, result, from, end)
+  claim period.has_stamped(stamps, old stamps)
+
+  var filled = size
+  for index in from..end {
+    invariant size <= filled <= index
+    invariant has_own_slots(entries, stamps.size) and period.is_shown(stamps, entries, filled)
+    invariant has_added(entries, old entries, period.mark(), size, filled, from, index)
+    invariant period.has_stamped(stamps, old stamps)
+
+    edit stamp = stamps[entries[index].page]
+    if period.has_page(stamp) { continue }
+    stamp = period.with_page(stamp)
+    entries.swap(filled, index)
+    filled += 1
+  }
+
+  filled
 }

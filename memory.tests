@@ -42,7 +42,7 @@ test "merging frees the newer copy of a page, and its slot is used again" {
   memory.write(0, 9)
   _ = memory.begin_period()
   memory.write(1, 9)
-  memory.keep_marks(edit marks)
+  memory.merge(edit marks)
   expect memory.log_size == 1
   memory.write(256, 9)
   expect memory.log_size == 2 and memory.pool.size == 512
@@ -54,7 +54,7 @@ test "a page that the start had before it was undone is kept by the next merge" 
   var memory = Memory.new(numbered(512), 4), marks: List<Size> = [0]
   for _ in 0..2 {
     memory.write(0, 9)
-    memory.keep_marks(edit marks)
+    memory.merge(edit marks)
     memory.undo_to(0)
     expect memory.bytes == numbered(512)
   }
@@ -89,7 +89,7 @@ test "undoing agrees with whole copies of the memory" (actions: List<Action>) {
       :forget(pick) => if snapshots.size > 1 {
         snapshots.remove(1 + Int(pick) % (snapshots.size - 1))
         var marks = snapshots.map(snapshot => snapshot.mark)
-        memory.keep_marks(edit marks)
+        memory.merge(edit marks)
         for index, mark in marks { snapshots[index].mark = mark }
       }
     }

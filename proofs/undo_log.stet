@@ -24,11 +24,7 @@ spec fn are_stamps(stamps: [Int], period: Int) -> Bool {
 
 // The first `size` entries are one for each page that's flagged.
 spec fn has_flags(stamps: [Int], entries: [Entry], size: Int) -> Bool {
-  0 <= size <= entries.size
-    and size == stamps.count(stamp => is_flagged(stamp))
-    and every page in 0..stamps.size {
-      is_flagged(stamps[page]) == (oldest_copy(entries, 0, size, page) < size)
-    }
+  Filling.start.is_shown(stamps, entries, size)
 }
 
 // The first entry in `from..to` that's for the page, or `to` if there's none.
@@ -90,6 +86,14 @@ spec fn past_up_to(
   })
 }
 
+// The entries in `from..end` are still those of the log that it `was`.
+spec fn is_untouched(entries: [Entry], was: [Entry], from: Int, end: Int) -> Bool {
+  0 <= from
+    and end <= entries.size
+    and entries.size == was.size
+    and every i in from..end { entries[i] == was[i] }
+}
+
 // A merge has written `from..to` of `entries`, and has `next..end` of the log that it `was` left to
 // read. Together those give each page the copy that it had at `mark`.
 spec fn is_merged(
@@ -107,6 +111,53 @@ spec fn is_merged(
   }
 }
 
+spec fn Filling.mark(self) -> Int {
+  if self is :later(_, mark) { mark } else { 0 }
+}
+
+// The stamps show just the pages that this period has before `end`, and each has one entry there.
+spec fn Filling.is_shown(self, stamps: [Int], entries: [Entry], end: Int) -> Bool {
+  @mark() <= end <= entries.size
+    and end - @mark() == stamps.count(stamp => @has_page(stamp))
+    and every page in 0..stamps.size {
+      @has_page(stamps[page]) == (oldest_copy(entries, @mark(), end, page) < end)
+    }
+}
+
+// Filling the start's period changes only flags, and filling a later one changes none.
+spec fn Filling.has_stamped(self, stamps: [Int], was: [Int]) -> Bool {
+  stamps.size == was.size and match self {
+    :start => every page in 0..stamps.size { unflagged(stamps[page]) == unflagged(was[page]) }
+    :later(period, _) => flag_count(stamps) == flag_count(was) and every page in 0..stamps.size {
+      is_flagged(stamps[page]) == is_flagged(was[page])
+        and (stamps[page] == was[page] or unflagged(stamps[page]) == period)
+    }
+  }
+}
+
+spec fn flag_count(stamps: [Int]) -> Int { stamps.count(stamp => Filling.start.has_page(stamp)) }
+
+// The entries in `size..filled` stand in for those that `was` had in `from..end`, for an undo to
+// `mark`. Nothing outside `size..end` has moved.
+spec fn has_added(
+  entries: [Entry],
+  was: [Entry],
+  mark: Int,
+  size: Int,
+  filled: Int,
+  from: Int,
+  end: Int,
+) -> Bool {
+  0 <= mark <= size <= filled <= end <= entries.size
+    and size <= from <= end
+    and is_untouched(entries, was, 0, size)
+    and is_untouched(entries, was, end, entries.size)
+    and every page: Size {
+      oldest_slot(entries, mark, filled, page)
+        == (oldest_slot(was, mark, size, page) else oldest_slot(was, from, end, page))
+    }
+}
+
 // A Memory is unique, so a claim can't step a machine on one without this.
 internal fn Memory.duplicate(self) -> Memory {
   claim identical(result, self)
@@ -117,7 +168,7 @@ internal fn Memory.duplicate(self) -> Memory {
     period: @period,
     entries: @entries,
     log_size: @log_size,
-    start_size: @start_size,
+    flagged_size: @flagged_size,
     merged_size: @merged_size,
     pool: @pool,
     capacity: @capacity,
