@@ -9,7 +9,7 @@ const saved_page_cost = page_size + 16
 // Each page of the machine's memory has a stamp.
 const stamp_cost = 8
 
-// A checkpoint's position, lowest depth, slot and mark.
+// The four numbers of a Checkpoint.
 const checkpoint_overhead = 32
 
 // An input's position and value.

@@ -13,10 +13,7 @@ Idle<T: Plain> is Machine {
 fn is_charged_enough<M: Machine>(machine: M) -> Bool {
   history = History.new(machine, 2, interval: 1)
   sizes = Sizes { memory: 0, machine: machine.size_in_bytes() }
-  size_in_list(history.checkpoints[0])
-      + size_in_list(history.machines[0])
-      + size_in_list(history.slots[0])
-      + size_in_list(history.marks[0])
+  size_in_list(history.checkpoints[0]) + size_in_list(history.machines[0])
     <= sizes.cost(Room { pages: 0, checkpoints: 1 })
 }
 

@@ -8,6 +8,8 @@
 
 part proofs/undo_log
 
+import ./checkpoint { Checkpoint }
+
 pub const page_size = 256
 
 // The pool's page `slot` holds what the memory's page `page` had before it was written.
@@ -224,59 +226,62 @@ internal fn Memory.is_worth_merging(self) -> Bool {
   8 * (@log_size - @merged_size) >= @log_size - @flagged_size
 }
 
-// Merges periods, so that only the marks in `kept` are left, and updates those marks. They have to
-// be in order, starting at 0. If only that one is left, a new period begins after the start's.
+// Merges periods, so that only those of the `kept` checkpoints are left, and updates their marks.
+// Those have to be in order, starting at 0. If only the start is kept, a new period begins after
+// it.
 //
 // A merged period only needs its oldest copy of each page. The other copies' slots become free, and
 // no page's bytes are moved.
-internal fn Memory.merge(edit self, edit kept: [Size]) {
-  require kept.size < 2 or kept[1] >= @flagged_size
-  proved require kept.size >= 1 and kept[0] == 0 and are_marks(kept, @past.size)
+internal fn Memory.merge(edit self, edit kept: [Checkpoint]) {
+  require kept.size < 2 or kept[1].mark >= @flagged_size
+  proved require kept.size >= 1 and kept[0].mark == 0 and are_marks(kept, kept.size, @past.size)
   proved require @capacity >= 2 * page_count(@bytes.size)
-  claim kept[0] == 0 and are_marks(kept, @past.size)
-  claim every at in 0..kept.size { @past[kept[at]] == (old @past)[(old kept)[at]] }
+  claim kept[0].mark == 0 and are_marks(kept, kept.size, @past.size)
+  claim has_new_marks(kept, old kept, kept.size)
+  claim every at in 0..kept.size { @past[kept[at].mark] == (old @past)[(old kept)[at].mark] }
   claim if kept.size == 1 { @log_size <= page_count(@bytes.size) }
 
   // No stamp from before the merge may count after it, even if no later period is left.
   @period += period_step
 
   // The start's period only has to take in the entries that it hasn't flagged yet.
-  (seen, start_end) = (@flagged_size, kept.get(1) else @log_size)
+  (seen, start_end) = (@flagged_size, kept.get(1)?.mark else @log_size)
   var size = keep_oldest_copies(edit @entries, edit @stamps, :start, seen, seen, start_end)
   @flagged_size = size
 
   // Each later one is made again, as a new period.
   for at in 1..kept.size {
-    spec next = if at < kept.size { (old kept)[at] } else { @log_size }
+    spec next = if at < kept.size { (old kept)[at].mark } else { @log_size }
 
     invariant @flagged_size <= size <= next
       and is_untouched(@entries, old @entries, next, @log_size)
     invariant @stamps.size == old @stamps.size and has_own_slots(@entries, @stamps.size)
-    invariant every k in at..kept.size { kept[k] == (old kept)[k] }
-    invariant kept[0] == 0 and are_marks(kept[..at], size + 1)
+    invariant has_new_marks(kept, old kept, at)
+    invariant kept[0].mark == 0 and are_marks(kept, at, size + 1)
     invariant @period % period_step == 0 and are_stamps(@stamps, @period)
     invariant has_flags(@stamps, @entries, @flagged_size)
     invariant if at == 1 {
       size == @flagged_size and every stamp in @stamps { stamp < @period }
     } else {
-      @flagged_size <= kept[at - 1] <= (old kept)[at - 1]
-        and Filling.later(@period, kept[at - 1]).is_shown(@stamps, @entries, size)
+      @flagged_size <= kept[at - 1].mark <= (old kept)[at - 1].mark
+        and Filling.later(@period, kept[at - 1].mark).is_shown(@stamps, @entries, size)
     }
 
     invariant every k in 0..at {
-      is_merged(@entries, kept[k], size, old @entries, (old kept)[k], next, @log_size)
+      is_merged(@entries, kept[k].mark, size, old @entries, (old kept)[k].mark, next, @log_size)
     }
 
-    end = kept.get(at + 1) else @log_size
-    from = replace(edit kept[at], size)
+    end = kept.get(at + 1)?.mark else @log_size
+    from = replace(edit kept[at].mark, size)
     @period += period_step
     size = keep_oldest_copies(edit @entries, edit @stamps, :later(@period, size), size, from, end)
   }
 
   @log_size = size
   @merged_size = size
-  @past =
-    proof_only(past_up_to(max(kept[kept.size - 1], @flagged_size), @entries, size, @pool, @bytes))
+  @past = proof_only(
+    past_up_to(max(kept[kept.size - 1].mark, @flagged_size), @entries, size, @pool, @bytes)
+  )
 }
 
 // The period that a merge is filling. The start's has the pages that are flagged, and a later one

@@ -12,6 +12,11 @@ pub fn count_step(edit memory: Memory) {
 // How many instructions have really run on this memory, including every replay.
 pub fn steps_run(memory: Memory) -> Int { memory.stamps.get(page_count(memory.bytes.size)) else 0 }
 
+// A merge only looks at a checkpoint's mark.
+fn marked(mark: Size) -> Checkpoint {
+  Checkpoint { position: 0, lowest_depth: 0, machine_index: 0, mark }
+}
+
 fn numbered(size: Size) -> List<u8> { List.filled_by(size, at => u8(at % 251)) }
 
 test "a page is saved once in a period, however often it's written" {
@@ -38,11 +43,11 @@ test "an empty write saves nothing, even at the end of memory" {
 }
 
 test "merging frees the newer copy of a page, and its slot is used again" {
-  var memory = Memory.new(numbered(512), 4), marks: List<Size> = [0]
+  var memory = Memory.new(numbered(512), 4), kept = [marked(0)]
   memory.write(0, 9)
   _ = memory.begin_period()
   memory.write(1, 9)
-  memory.merge(edit marks)
+  memory.merge(edit kept)
   expect memory.log_size == 1
   memory.write(256, 9)
   expect memory.log_size == 2 and memory.pool.size == 512
@@ -51,10 +56,10 @@ test "merging frees the newer copy of a page, and its slot is used again" {
 }
 
 test "a page that the start had before it was undone is kept by the next merge" {
-  var memory = Memory.new(numbered(512), 4), marks: List<Size> = [0]
+  var memory = Memory.new(numbered(512), 4), kept = [marked(0)]
   for _ in 0..2 {
     memory.write(0, 9)
-    memory.merge(edit marks)
+    memory.merge(edit kept)
     memory.undo_to(0)
     expect memory.bytes == numbered(512)
   }
@@ -88,9 +93,9 @@ test "undoing agrees with whole copies of the memory" (actions: List<Action>) {
       }
       :forget(pick) => if snapshots.size > 1 {
         snapshots.remove(1 + Int(pick) % (snapshots.size - 1))
-        var marks = snapshots.map(snapshot => snapshot.mark)
-        memory.merge(edit marks)
-        for index, mark in marks { snapshots[index].mark = mark }
+        var kept = snapshots.map(snapshot => marked(snapshot.mark))
+        memory.merge(edit kept)
+        for index, checkpoint in kept { snapshots[index].mark = checkpoint.mark }
       }
     }
 

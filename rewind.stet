@@ -402,7 +402,7 @@ pub fn Engine.checkpoints(self) -> List<Size> { @history.positions() }
 // How many bytes of the budget are in use.
 pub fn Engine.history_size(self) -> Int {
   inputs = @recording.inputs.size
-  @sizes.cost(budgets.Room { pages: @memory.log_size, checkpoints: @history.size(), inputs })
+  @sizes.cost(budgets.Room { pages: @memory.log_size, checkpoints: @history.size, inputs })
 }
 
 // The hot loop, which runs up to the next checkpoint or input. It works on locals, so that they can

@@ -1,46 +1,52 @@
 // What it means for the checkpoints to be right.
 part of history
 
-internal spec fn History.newest(self) -> Int { @checkpoints[@checkpoints.size - 1].position }
+internal spec fn History.newest(self) -> Int { @checkpoints[@size - 1].position }
 
-// Each place for registers is listed once.
-spec fn are_slots(slots: [Size]) -> Bool {
-  every j in 0..slots.size {
-    slots[j] < slots.size and every i in 0..j { slots[i] != slots[j] }
+// Each checkpoint has a place in `machines` to itself.
+spec fn has_own_machines(checkpoints: [Checkpoint]) -> Bool {
+  every j in 0..checkpoints.size {
+    checkpoints[j].machine_index < checkpoints.size
+      and every i in 0..j { checkpoints[i].machine_index != checkpoints[j].machine_index }
   }
 }
 
 // The memory can go back to each checkpoint's mark, and has room for two copies of each page.
 spec fn History.can_restore(self, memory: Memory) -> Bool {
-  are_marks(@marks, memory.past.size) and memory.capacity >= 2 * page_count(memory.bytes.size)
+  are_marks(@checkpoints, @size, memory.past.size)
+    and memory.capacity >= 2 * page_count(memory.bytes.size)
 }
 
 // It's also in the newest checkpoint's period, as it always is outside of thinning.
 internal spec fn History.fits(self, memory: Memory) -> Bool {
-  @can_restore(memory) and @marks[@marks.size - 1] == memory.past.size - 1
+  @can_restore(memory) and @checkpoints[@size - 1].mark == memory.past.size - 1
 }
 
 // What restoring a checkpoint would give.
 internal spec fn History.state(self, at: Int, memory: Memory) -> State<M> {
-  require 0 <= at < @checkpoints.size
+  require 0 <= at < @size
 
-  State { machine: @machines[@slots[at]], bytes: memory.past.get(@marks[at]) else [] }
+  checkpoint = @checkpoints[at]
+  State {
+    machine: @machines[checkpoint.machine_index],
+    bytes: memory.past.get(checkpoint.mark) else [],
+  }
 }
 
 // Each checkpoint has the state that the run of `script` has at its position.
 internal spec fn History.records(self, script: Script<M>, memory: Memory) -> Bool {
-  every at in 0..@checkpoints.size {
+  every at in 0..@size {
     is_on_run(script, @checkpoints[at].position, @state(at, memory))
   }
 }
 
 // No gap of the run before `end` has a call depth below the one that's noted for it.
 internal spec fn History.knows_depths(self, script: Script<M>, end: Int) -> Bool {
-  every at in 0..@checkpoints.size {
+  every at in 0..@size {
     covers(
       @checkpoints[at],
       script,
-      if at + 1 < @checkpoints.size { @checkpoints[at + 1].position } else { end },
+      if at + 1 < @size { @checkpoints[at + 1].position } else { end },
     )
   }
 }
@@ -70,12 +76,12 @@ spec fn History.is_thinned_from(
 
 // This checkpoint is one that the history `was` had, with the same registers and mark.
 spec fn History.is_kept_from(self, at: Int, was: History<M>) -> Bool {
-  require 0 <= at < @checkpoints.size and at < @slots.size and at < @marks.size
+  require 0 <= at < @checkpoints.size
 
-  any from in 0..was.checkpoints.size {
+  any from in 0..was.size {
     @checkpoints[at].position == was.checkpoints[from].position
-      and @slots[at] == was.slots[from]
-      and @marks[at] == was.marks[from]
+      and @checkpoints[at].machine_index == was.checkpoints[from].machine_index
+      and @checkpoints[at].mark == was.checkpoints[from].mark
   }
 }
 

@@ -1,10 +1,20 @@
 // What the undo log means, and the lemmas about it.
 part of memory
 
-// Marks are in order, and below `limit`.
-internal spec fn are_marks(marks: [Size], limit: Int) -> Bool {
-  every j in 0..marks.size {
-    marks[j] < limit and every i in 0..j { marks[i] <= marks[j] }
+// The first `count` checkpoints' marks are in order, and below `limit`.
+internal spec fn are_marks(checkpoints: [Checkpoint], count: Int, limit: Int) -> Bool {
+  count <= checkpoints.size and every j in 0..count {
+    checkpoints[j].mark < limit and every i in 0..j { checkpoints[i].mark <= checkpoints[j].mark }
+  }
+}
+
+// The checkpoints are as they were, apart from the marks of the first `count`.
+spec fn has_new_marks(checkpoints: [Checkpoint], was: [Checkpoint], count: Int) -> Bool {
+  checkpoints.size == was.size and every at in 0..was.size {
+    checkpoints[at].position == was[at].position
+      and checkpoints[at].lowest_depth == was[at].lowest_depth
+      and checkpoints[at].machine_index == was[at].machine_index
+      and (at < count or checkpoints[at].mark == was[at].mark)
   }
 }
 

@@ -4,8 +4,7 @@ import rewind { Engine, Machine, Memory }
 import runtime
 import tasks
 
-// The allocator rounds up each of the budget's eight blocks. The most that was seen is 13 KB in
-// all.
+// The allocator rounds up each of the budget's six blocks, which comes to 13 KB at the most.
 const rounding = 16 << 10
 
 // Writes to each of its first `pages` pages in every step.
