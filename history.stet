@@ -17,7 +17,7 @@ internal type History<M: Machine> {
   // The checkpoints' registers, in no order. They can be large, so they're never moved.
   machines: List<M>,
   // Whether a checkpoint has been dropped since the log was last merged.
-  needs_merge: Bool,
+  has_dropped: Bool,
   interval: Size,
   // The most checkpoints that the budget has room for.
   internal readonly capacity: Size,
@@ -47,7 +47,7 @@ internal fn History.new(machine: M, capacity: Size, interval: Size) -> History<M
   lowest_depth = machine.call_depth()
   checkpoints.push(Checkpoint { position: 0, lowest_depth, machine_index: 0, mark: 0 })
   machines.push(machine)
-  History { checkpoints, size: 1, machines, needs_merge: false, interval, capacity }
+  History { checkpoints, size: 1, machines, has_dropped: false, interval, capacity }
 }
 
 // The checkpoints that haven't been dropped.
@@ -120,6 +120,16 @@ internal fn History.restore(edit self, target: Size, edit machine: M, edit memor
 
 // Records a call depth that the machine has had since the last checkpoint.
 internal fn History.note_depth(edit self, depth: Int) {
+  claim every memory: Memory {
+    if (old self).fits(memory) { @fits(memory) }
+  }
+
+  claim every memory: Memory {
+    every script: Script<M> {
+      if (old self).records(script, memory) { @records(script, memory) }
+    }
+  }
+
   edit last = @checkpoints[@size - 1]
   last.lowest_depth = min(last.lowest_depth, depth)
 }
@@ -158,9 +168,16 @@ fn History.has_room(self, memory: Memory) -> Bool {
   @size < @capacity and memory.log_size <= page_limit(memory)
 }
 
-// Whether there may be room for only a few checkpoints. No budget in README.md's table is tight.
+// A budget is tight if it may have room for fewer checkpoints than this. Below about 7, Spacing's
+// usual rule made a walk back up to 10 times as slow as its rule for a tight budget, and above that
+// they measured about the same. README.md's limits need the usual rule, and its smallest budget has
+// room for 12 or more. So any number between those would do.
+const few_checkpoints = 10
+
+// Either the checkpoints themselves may run out, or the pages, if each checkpoint has them all.
 fn History.is_tight(self, memory: Memory) -> Bool {
-  @capacity < 10 or page_limit(memory) < 10 * page_count(memory.bytes.size)
+  @capacity < few_checkpoints
+    or page_limit(memory) < few_checkpoints * page_count(memory.bytes.size)
 }
 
 // Thinning walks all the checkpoints, so it frees a quarter of their room at once.
@@ -168,10 +185,22 @@ fn History.has_spare_checkpoints(self) -> Bool { 4 * @size <= 3 * @capacity }
 
 // The same goes for the pages. The start's don't count as room, since no merge can free them.
 fn History.has_spare_pages(self, memory: Memory) -> Bool {
-  require @size > 1
+  if @size == 1 { return true }
 
+  // These are all of the start's pages. The Memory's `flagged_size` is the same after a merge, but
+  // it leaves out any that no merge has been through.
   start_pages = @checkpoints[1].mark
   4 * (memory.log_size - start_pages) <= 3 * (page_limit(memory) - start_pages)
+}
+
+// Whether thinning should free pages, and not only checkpoints. A tight budget runs out of those in
+// every few intervals, however little is written, and a dropped one's pages do no harm in the log.
+// So they stay until their room is needed, or until an eighth of the entries that a merge would
+// walk are new, so that their writes pay for it.
+fn should_free_pages(memory: Memory) -> Bool {
+  new_entries = memory.log_size - memory.merged_size
+  entries_to_walk = memory.log_size - memory.flagged_size
+  memory.log_size > page_limit(memory) or 8 * new_entries >= entries_to_walk
 }
 
 // Lowers the density until there's room to spare, or only the start is left. Either way there's
@@ -184,54 +213,43 @@ fn History.thin(edit self, now: Size, edit memory: Memory) {
   // The budget is full by now, so it has no room for scratch space.
   claim never allocates
 
+  frees_pages = should_free_pages(memory)
   var spacing = Spacing.new(@size, @interval, is_tight: @is_tight(memory))
-  while spacing.density > 0 and not @has_spare_checkpoints() {
+  loop {
     decreases spacing.density
-    invariant @needs_merge or (@size == old @size and @checkpoints == old @checkpoints)
-    invariant @is_thinned_from(old self, memory, old memory, now)
-
-    spacing.widen()
-    @drop_crowded(now, spacing)
-  }
-
-  // A tight budget runs out of checkpoints in every few intervals, however little is written. A
-  // dropped one's pages do no harm in the log, so they stay until enough new ones pay for a merge.
-  if memory.log_size <= page_limit(memory) and not memory.is_worth_merging() { return }
-
-  @merge(edit memory)
-  while spacing.density > 0 and @size > 1 and not @has_spare_pages(memory) {
-    decreases spacing.density
-    invariant if @size == 1 { memory.log_size <= page_limit(memory) }
     invariant spacing.density > 0 or @size == 1
-    invariant @has_spare_checkpoints()
+    invariant frees_pages or memory.log_size <= page_limit(memory)
+    invariant @size > 1 or @has_dropped or memory.log_size <= page_limit(memory)
     invariant @is_thinned_from(old self, memory, old memory, now)
+
+    // A merge walks the log, so it waits until enough checkpoints have gone.
+    if @has_spare_checkpoints() {
+      if not frees_pages { return }
+      if @has_dropped { @merge(edit memory) }
+      if @has_spare_pages(memory) { return }
+    }
 
     spacing.widen()
     @drop_crowded(now, spacing)
-    @merge(edit memory)
   }
 }
 
 // Frees the pages that only the dropped checkpoints needed.
 fn History.merge(edit self, edit memory: Memory) {
   proved require @can_restore(memory)
-  claim @can_restore(memory) and memory.past[0] == (old memory.past)[0]
-  claim if old @needs_merge and @size == 1 { memory.log_size <= page_limit(memory) }
-  claim if not old @needs_merge { memory.log_size == old memory.log_size }
-  claim every script: Script<M> {
-    if (old self).records(script, old memory) { @records(script, memory) }
-  }
+  claim if @size == 1 { memory.log_size <= page_limit(memory) }
+  claim every now: Int { @is_thinned_from(old self, memory, old memory, now) }
 
-  if @needs_merge { memory.merge(edit @checkpoints[..@size]) }
-  @needs_merge = false
+  memory.merge(edit @checkpoints[..@size])
+  @has_dropped = false
 }
 
 // Drops each checkpoint whose neighbors are close enough together, which is never the start.
 fn History.drop_crowded(edit self, now: Size, spacing: Spacing) {
   claim if spacing.density == 0 { @size == 1 }
   claim @size <= old @size
-  claim if @size == old @size { @checkpoints == old @checkpoints } else { @needs_merge }
-  claim if old @needs_merge { @needs_merge }
+  claim if @size == old @size { @checkpoints == old @checkpoints } else { @has_dropped }
+  claim if old @has_dropped { @has_dropped }
   claim @newest() <= (old self).newest()
   claim every limit: Int {
     if are_marks(old @checkpoints, old @size, limit) { are_marks(@checkpoints, @size, limit) }
@@ -240,6 +258,12 @@ fn History.drop_crowded(edit self, now: Size, spacing: Spacing) {
   claim every at in 0..@size { @is_kept_from(at, old self) }
   claim every script: Script<M> {
     if (old self).knows_depths(script, now) { @knows_depths(script, now) }
+  }
+
+  claim every memory: Memory {
+    every script: Script<M> {
+      if (old self).records(script, memory) { @records(script, memory) }
+    }
   }
 
   var kept = 1
@@ -272,7 +296,7 @@ fn History.drop_crowded(edit self, now: Size, spacing: Spacing) {
     if spacing.is_crowded(before, @checkpoints[at].position, after, now) {
       depth = min(@checkpoints[kept - 1].lowest_depth, @checkpoints[at].lowest_depth)
       @checkpoints[kept - 1].lowest_depth = depth
-      @needs_merge = true
+      @has_dropped = true
       continue
     }
 

@@ -41,9 +41,9 @@ pub unique type Memory {
   internal readonly log_size: Size,
   // How many of the start's entries a merge has been through. They come first in the log, and just
   // their pages are flagged. The start's period may have more, which the next merge will flag.
-  flagged_size: Size,
+  internal readonly flagged_size: Size,
   // How much of the log was already there after the last merge.
-  merged_size: Size,
+  internal readonly merged_size: Size,
   pool: List<u8>,
   // The most entries that the budget has room for.
   internal readonly capacity: Size,
@@ -218,12 +218,6 @@ fn Memory.clear_flags(edit self) {
   }
 
   @flagged_size = 0
-}
-
-// Whether an eighth of the entries that a merge would walk are new, so that their writes pay for
-// it.
-internal fn Memory.is_worth_merging(self) -> Bool {
-  8 * (@log_size - @merged_size) >= @log_size - @flagged_size
 }
 
 // Merges periods, so that only those of the `kept` checkpoints are left, and updates their marks.
