@@ -69,9 +69,17 @@ pub spec fn has_halted<M: Machine>(machine: M) -> Bool {
   machine.is_halted() returns _ and machine.is_halted()
 }
 
+// If the machine is deterministic, it hasn't halted.
+internal spec fn is_running<M: Machine>(machine: M) -> Bool {
+  not is_deterministic<M>() or (machine.is_halted() returns _ and not machine.is_halted())
+}
+
 // The plain run's call depth at a position that it reaches.
 pub spec fn depth_at<M: Machine>(script: Script<M>, position: Int) -> Int {
   opaque
+
+  claim result >= Int.min_value()
+
   state = state_at(script, position) else return 0
   if state.machine.call_depth() returns depth { return depth }
   0
@@ -206,7 +214,7 @@ internal proof fn replay_never_halts<M: Machine>(
   require 0 <= position < later
     and is_on_run(script, position, State { machine, bytes: memory.bytes })
   require reaches(script, later)
-  claim not is_deterministic<M>() or (machine.is_halted() returns _ and not machine.is_halted())
+  claim is_running(machine)
 }
 
 internal proof fn depth_counts<M: Machine>(script: Script<M>, position: Int, state: State<M>) {

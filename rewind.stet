@@ -12,8 +12,8 @@ import ./machine as machines
 import ./memory as memories
 import ./plain {
   Script, State, answer_counts, answers, depth_at, depth_counts, halt_ends_run, has_halted,
-  is_deterministic, is_on_run, reaches, reaches_earlier, replay_never_halts, state_at, only_writes,
-  share_past, step_keeps_history, stays_in, step_stays_on_run,
+  is_deterministic, is_on_run, is_running, reaches, reaches_earlier, replay_never_halts, state_at,
+  only_writes, share_past, step_keeps_history, stays_in, step_stays_on_run,
 }
 import ./recording as recordings { Recording, input_at, none_is_due }
 
@@ -334,7 +334,16 @@ pub fn Engine.run_to_breakpoint(
     start = @position
     due = @interval - start % @interval
     count = @recording.steps_until_next(start, min(left, due))
-    stop = if count > 0 { @run_stretch(count, is_hit) } else { @take_input(is_hit) }
+    stop = if count > 0 {
+      @run_stretch(count, is_hit)
+    } else if @machine.is_halted() {
+      Stop.halted
+    } else if @take_input(is_hit) {
+      Stop.breakpoint
+    } else {
+      Stop.arrived
+    }
+
     if @position - start == due { @history.add(@position, @machine, edit @memory) }
     if stop is not :arrived { return stop }
     left -= @position - start
@@ -467,34 +476,28 @@ fn Engine.run_stretch(
   stop
 }
 
-// Has the machine take the input that's recorded at this position.
-fn Engine.take_input(edit self, is_hit: pure fn(M, Memory) -> Bool uses nothing) -> Stop {
-  proved require not @recording.is_at(@position + 1)
-  claim @position == old @position + Int(result is not :halted) and result is not :start
-  claim if result is :halted {
-    has_halted(@machine) and identical(@machine, old @machine)
-  } else {
-    answers(@script, @position, is_hit, result is :breakpoint)
-  }
+// Has the machine take the input that's recorded at this position, and returns whether that's a
+// hit.
+inline fn Engine.take_input(edit self, is_hit: pure fn(M, Memory) -> Bool uses nothing) -> Bool {
+  proved require not @recording.is_at(@position + 1) and is_running(@machine)
+  claim @position == old @position + 1 and answers(@script, @position, is_hit, result)
+  claim @history.newest() == (old @history).newest() and @present == old @present
 
-  claim @history.newest() == (old @history).newest() and @present == max(old @present, @position)
-
-  if @machine.is_halted() { return :halted }
   input = @recording.take_next()
   proof step_stays_on_run(@script, @position, @machine, @memory, input)
   proof step_keeps_history(@machine, @memory, input)
   @machine.take_sent_input(input, edit @memory)
   @position += 1
-  @present = max(@present, @position)
   proof depth_counts(@script, @position, State { machine: @machine, bytes: @memory.bytes })
   @history.note_depth(@machine.call_depth())
   proof answer_counts(@script, @position, is_hit, @machine, @memory)
-  if is_hit(@machine, @memory) { :breakpoint } else { :arrived }
+  is_hit(@machine, @memory)
 }
 
 fn Engine.restore(edit self, target: Size) {
   claim @position <= target
   claim @position == @history.newest()
+  claim if target >= (old @history).newest() { @position == (old @history).newest() }
 
   @position = @history.restore(target, edit @machine, edit @memory)
   @recording.rewind_to(@position)
@@ -523,14 +526,14 @@ fn Engine.find_last(
   end: Size,
   is_hit: pure fn(M, Memory) -> Bool uses nothing,
 ) -> Size? {
-  proved require reaches(@script, end)
-  claim is_last_hit(@script, result, 0, end, is_hit)
+  proved require reaches(@script, end) and end <= @present
+  claim is_last_hit(@script, result, 0, end, is_hit) and @present == old @present
 
   var gap_end = end
   while gap_end > 0 {
     decreases gap_end
     invariant gap_end <= end and identical(@script, old @script) and reaches(@script, gap_end)
-    invariant is_last_hit(@script, none, gap_end, end, is_hit)
+    invariant is_last_hit(@script, none, gap_end, end, is_hit) and @present == old @present
 
     if @find_last_in_gap(gap_end, is_hit) is some(hit) { return hit }
     gap_end = @position
@@ -539,90 +542,77 @@ fn Engine.find_last(
   none
 }
 
-// The same, back to the last checkpoint before `end`. The replay records no checkpoints or depths,
-// so it has to be undone before the engine runs on.
+// Does that for the gap that begins at the last checkpoint before `end`. Its replay adds no
+// checkpoints, so the engine goes back to that one again before it runs on.
 fn Engine.find_last_in_gap(
   edit self,
   end: Size,
   is_hit: pure fn(M, Memory) -> Bool uses nothing,
 ) -> Size? {
   require end > 0
-  proved require reaches(@script, end)
-  claim is_last_hit(@script, result, @position, end, is_hit)
+  proved require reaches(@script, end) and end <= @present
+  claim is_last_hit(@script, result, @position, end, is_hit) and @present == old @present
 
   // An importer's build only uses short claims, and needs this one to see that the search ends.
   claim @position < end
 
   @restore(end - 1)
-  spec past = @memory.past
+  start = @position
   proof answer_counts(@script, @position, is_hit, @machine, @memory)
   var hit: Size? = if is_hit(@machine, @memory) { @position } else { none }
-  var position = @position
-  while position < end - 1 {
-    decreases end - position
-    invariant @position <= position < end and @recording.is_at(position)
-    invariant @recording.inputs == @script.inputs and @recording.capacity == old @recording.capacity
-    invariant @memory.past == past and @memory.capacity == old @memory.capacity
-    invariant is_on_run(@script, position, State { machine: @machine, bytes: @memory.bytes })
-    invariant is_last_hit(@script, hit, @position, position + 1, is_hit)
+  while @position < end - 1 {
+    decreases end - @position
+    invariant start <= @position < end and @history.newest() == start
+    invariant identical(@script, old @script) and @present == old @present
+    invariant is_last_hit(@script, hit, start, @position + 1, is_hit)
 
-    count = @recording.steps_until_next(position, end - 1 - position)
+    count = @recording.steps_until_next(@position, end - 1 - @position)
     if count > 0 {
-      prove every at in position..position + count { input_at(@script.inputs, at) is none } by {
-        none_is_due(@recording, at)
-      }
-
-      proof reaches_earlier(@script, position + count + 1, end)
-      hit = search_stretch(edit @machine, edit @memory, position, count, is_hit, @script) else hit
-      position += count
+      proof reaches_earlier(@script, @position + count + 1, end)
+      hit = @search_stretch(count, is_hit) else hit
     } else {
-      input = @recording.take_next()
-      proof replay_never_halts(@script, position, @machine, @memory, end)
-      proof step_stays_on_run(@script, position, @machine, @memory, input)
-      proof step_keeps_history(@machine, @memory, input)
-      @machine.take_sent_input(input, edit @memory)
-      position += 1
-      proof answer_counts(@script, position, is_hit, @machine, @memory)
-      if is_hit(@machine, @memory) { hit = position }
+      proof replay_never_halts(@script, @position, @machine, @memory, end)
+      if @take_input(is_hit) { hit = @position }
     }
   }
 
-  // The engine is out of step with its position here, so its own methods can't be called.
-  @position = @history.restore(@position, edit @machine, edit @memory)
-  @recording.rewind_to(@position)
+  @restore(start)
   hit
 }
 
-// The search's hot loop. It runs `count` instructions from the position `from`, and returns the
-// last position that they reach where `is_hit` is true.
-fn search_stretch<M: Machine>(
-  edit machine: M,
-  edit memory: Memory,
-  from: Size,
+// The search's hot loop. It replays `count` instructions, and returns the last position that they
+// reach where `is_hit` is true.
+fn Engine.search_stretch(
+  edit self,
   count: Size,
   is_hit: pure fn(M, Memory) -> Bool uses nothing,
-  script: ProofOnly<Script<M>>,
 ) -> Size? {
-  proved require only_writes<M>() and reaches(script, from + count + 1)
-  proved require is_on_run(script, from, State { machine, bytes: memory.bytes })
-  proved require every at in from..from + count { input_at(script.inputs, at) is none }
-  claim memory.past == old memory.past and memory.capacity == old memory.capacity
-  claim is_on_run(script, from + count, State { machine, bytes: memory.bytes })
-  claim is_last_hit(script, result, from + 1, from + count + 1, is_hit)
+  proved require @recording.is_at(@position + count)
+  proved require reaches(@script, @position + count + 1) and @position + count <= @present
+  claim @position == old @position + count
+  claim @history.newest() == (old @history).newest() and @present == old @present
+  claim is_last_hit(@script, result, old @position + 1, @position + 1, is_hit)
 
+  end = @position + count + 1
   var hit: Size? = none
-  for position in from + 1..from + count + 1 {
-    invariant memory.past == old memory.past and memory.capacity == old memory.capacity
-    invariant is_on_run(script, position - 1, State { machine, bytes: memory.bytes })
-    invariant is_last_hit(script, hit, from + 1, position, is_hit)
+  for position in @position + 1..end {
+    invariant @memory.past == old @memory.past and @memory.capacity == old @memory.capacity
+    invariant is_on_run(@script, position - 1, State { machine: @machine, bytes: @memory.bytes })
+    invariant is_last_hit(@script, hit, @position + 1, position, is_hit)
 
-    proof replay_never_halts(script, position - 1, machine, memory, from + count + 1)
-    proof step_stays_on_run(script, position - 1, machine, memory, none)
-    proof step_keeps_history(machine, memory, none)
-    machine.step(edit memory)
-    proof answer_counts(script, position, is_hit, machine, memory)
-    if is_hit(machine, memory) { hit = position }
+    proof none_is_due(@recording, position - 1)
+    proof replay_never_halts(@script, position - 1, @machine, @memory, end)
+    proof step_stays_on_run(@script, position - 1, @machine, @memory, none)
+    proof step_keeps_history(@machine, @memory, none)
+    @machine.step(edit @memory)
+    proof answer_counts(@script, position, is_hit, @machine, @memory)
+    if is_hit(@machine, @memory) { hit = position }
   }
 
+  @position += count
+
+  // Watching the call depth would slow this loop, so it notes that the depth may have been
+  // anything. The search ends with a restore, which starts the gap's lowest depth again.
+  @history.note_depth(Int.min_value())
   hit
 }
