@@ -26,10 +26,7 @@ pub fn go_and_come_back<M: Machine>(edit engine: Engine<M>, target: Size) {
 pub fn go_before_start<M: Machine>(edit engine: Engine<M>, target: Int) -> Stop {
   require target < 0
   claim result is :start and engine.position == 0
-  claim identical(
-    State { machine: engine.machine, bytes: engine.memory.bytes },
-    engine.script.start,
-  )
+  claim identical(State { machine: engine.machine, bytes: engine.memory.bytes }, engine.start)
   claim engine.inputs() == (old engine).inputs() and engine.present == old engine.present
   claim terminates
 
@@ -59,7 +56,7 @@ pub fn send_and_replay<M: Machine>(edit engine: Engine<M>, value: u64, target: S
 // Trying something else leaves the past as it was.
 pub fn try_another_and_go_back<M: Machine>(edit engine: Engine<M>, value: u64, target: Size) {
   require target <= engine.position
-  claim is_on_run(old engine.script, target, State {
+  claim is_on_run((old engine).script(), target, State {
     machine: engine.machine,
     bytes: engine.memory.bytes,
   })
@@ -68,7 +65,7 @@ pub fn try_another_and_go_back<M: Machine>(edit engine: Engine<M>, value: u64, t
 
   engine.forget_future()
   _ = engine.send(value)
-  proof share_past(old engine.script, engine.script, target)
+  proof share_past((old engine).script(), engine.script(), target)
   engine.go_to(target)
 }
 
@@ -80,7 +77,7 @@ pub fn change_and_go_back<M: Machine>(
   target: Size,
 ) {
   require target <= position and target <= engine.position
-  claim is_on_run(old engine.script, target, State {
+  claim is_on_run((old engine).script(), target, State {
     machine: engine.machine,
     bytes: engine.memory.bytes,
   })
@@ -90,8 +87,8 @@ pub fn change_and_go_back<M: Machine>(
   _ = engine.change_input(position, value)
 
   // The two runs are the same as far as the target, so the new one gets there too.
-  proof share_past(old engine.script, engine.script, target)
-  proof reaches_earlier(old engine.script, target, old engine.position)
+  proof share_past((old engine).script(), engine.script(), target)
+  proof reaches_earlier((old engine).script(), target, old engine.position)
   engine.go_to(target)
 }
 
@@ -116,7 +113,7 @@ pub fn change_and_change_back<M: Machine>(edit engine: Engine<M>, index: Size, v
 
 // The list of inputs is all that a bug report needs, whatever each engine's budget and interval.
 pub proof fn same_inputs_give_same_run<M: Machine>(one: Engine<M>, other: Engine<M>) {
-  require is_deterministic<M>() and identical(one.script.start, other.script.start)
+  require is_deterministic<M>() and identical(one.start, other.start)
   require one.inputs() == other.inputs() and one.position == other.position
   claim identical(one.machine, other.machine) and one.memory.bytes == other.memory.bytes
 }
@@ -143,7 +140,7 @@ pub fn run_back<M: Machine>(
   claim result or engine.position == 0
   claim if is_deterministic<M>() {
     every at in engine.position + Int(result)..old engine.position {
-      state_at(engine.script, at) is some(state) and not is_hit(state.machine, state.bytes)
+      state_at(engine.script(), at) is some(state) and not is_hit(state.machine, state.bytes)
     }
   }
 
@@ -167,7 +164,7 @@ pub fn run_forward<M: Machine>(
   claim result or engine.position == old engine.position + limit or has_halted(engine.machine)
   claim if is_deterministic<M>() {
     every at in old engine.position + 1..engine.position + Int(not result) {
-      state_at(engine.script, at) is some(state) and not is_hit(state.machine, state.bytes)
+      state_at(engine.script(), at) is some(state) and not is_hit(state.machine, state.bytes)
     }
   }
 
@@ -182,11 +179,11 @@ pub fn return_to_entry<M: Machine>(edit engine: Engine<M>) -> Bool {
 
   claim if is_deterministic<M>() and result {
     1 <= engine.position <= old engine.position
-      and depth_at(engine.script, engine.position - 1) < depth
+      and depth_at(engine.script(), engine.position - 1) < depth
   }
 
   claim if is_deterministic<M>() { result or engine.position == 0 }
-  claim stays_in(engine.script, engine.position, old engine.position, depth)
+  claim stays_in(engine.script(), engine.position, old engine.position, depth)
   claim terminates
 
   engine.run_back_to_entry() is :arrived

@@ -13,7 +13,7 @@ import ./memory as memories
 import ./plain {
   Script, State, answer_counts, answers, depth_at, depth_counts, halt_ends_run, has_halted,
   is_deterministic, is_on_run, is_running, reaches, reaches_earlier, replay_never_halts, state_at,
-  only_writes, share_past, step_keeps_history, stays_in, step_stays_on_run,
+  only_writes, step_keeps_history, stays_in, step_stays_on_run,
 }
 import ./recording as recordings { Recording, input_at, none_is_due }
 
@@ -59,20 +59,21 @@ pub unique type Engine<M: Machine> {
   sizes: budgets.Sizes,
   history: History<M>,
   recording: Recording,
-  // For proofs, what the engine was given.
-  internal readonly script: ProofOnly<Script<M>>,
+  // For proofs, the registers and memory that the engine was given.
+  internal readonly start: ProofOnly<State<M>>,
 }
   claim only_writes<M>() and @history.fits(@memory) and @history.newest() <= @position
 
   // However much has been thinned, position 0 has the registers and memory that the engine was
   // given.
-  claim identical(@history.state(0, @memory), @script.start)
-  claim if @position == 0 { identical(@state(), @script.start) }
-  claim every method { identical(@script.start, old @script.start) }
+  claim identical(@history.state(0, @memory), @start)
+  claim if @position == 0 { identical(@state(), @start) }
+  claim every method { identical(@start, old @start) }
 
-  // The plain run has the inputs that are listed. No move loses one, or changes its position.
-  claim @script.inputs == @recording.inputs
-  claim every method except [send, change_input, forget_future] { identical(@script, old @script) }
+  // No move loses an input, or changes its position.
+  claim every method except [send, change_input, forget_future] {
+    identical(@script(), (old self).script())
+  }
   claim @recording.is_at(@position) and @recording.ends_by(@present)
 
   // The present is the furthest position that has been reached.
@@ -80,8 +81,8 @@ pub unique type Engine<M: Machine> {
   claim every pub method except [forget_future] { @present == max(old @present, @position) }
 
   // However it got to this position, it has the registers and memory that a plain run has there.
-  claim is_on_run(@script, @position, @state())
-  claim @history.records(@script, @memory) and @history.knows_depths(@script, @position + 1)
+  claim is_on_run(@script(), @position, @state())
+  claim @history.records(@script(), @memory) and @history.knows_depths(@script(), @position + 1)
 
   // The room never changes, so what `new` claims of it always holds.
   claim every method { @room() == (old self).room() and @sizes == old @sizes }
@@ -92,6 +93,11 @@ spec fn Engine.room(self) -> budgets.Room {
     checkpoints: @history.capacity,
     inputs: @recording.capacity,
   }
+}
+
+// The plain run that the claims speak of has that start, and the inputs that are listed.
+internal spec fn Engine.script(self) -> Script<M> {
+  Script { start: @start, inputs: @recording.inputs }
 }
 
 spec fn Engine.state(self) -> State<M> { State { machine: @machine, bytes: @memory.bytes } }
@@ -109,7 +115,7 @@ pub fn Engine.new(
   max_inputs: Size = 0,
 ) -> Engine<M> fails BudgetTooSmall {
   claim if succeeds {
-    result.position == 0 and identical(result.script.start, State { machine, bytes: image })
+    result.position == 0 and identical(result.start, State { machine, bytes: image })
   }
 
   claim if succeeds { result.present == 0 and result.inputs().is_empty() }
@@ -130,8 +136,7 @@ pub fn Engine.new(
   claim fails == (budget < needed)
   claim if fails refusal { refusal.budget == budget and refusal.needed == needed }
 
-  script: ProofOnly<Script<M>> =
-    proof_only(Script { start: State { machine, bytes: image }, inputs: [] })
+  start: ProofOnly<State<M>> = proof_only(State { machine, bytes: image })
   sizes = budgets.Sizes { memory: image.size, machine: machine.size_in_bytes() }
   room = sizes.room_in(budget, max_inputs)
   Engine {
@@ -143,7 +148,7 @@ pub fn Engine.new(
     sizes,
     history: History.new(machine, room.checkpoints, interval),
     recording: Recording.new(room.inputs),
-    script,
+    start,
   }
 }
 
@@ -172,9 +177,7 @@ pub fn Engine.send(edit self, value: u64) -> SendResult {
   if @recording.is_full() { return :full }
   @recording.add(Input { position: @position, value })
   @present += 1
-  @script = proof_only(Script { start: @script.start, inputs: @recording.inputs })
-  proof share_past(old @script, @script, @position)
-  proof keeps_past(@history, @memory, old @script, @script, @position)
+  proof keeps_past(@history, @memory, (old self).script(), @script(), @position)
   @step()
   :accepted
 }
@@ -216,9 +219,7 @@ pub fn Engine.change_input(edit self, position: Int, value: u64) -> ChangeResult
   // Going back drops the checkpoints that came of the old value.
   if position < place { @restore(position) }
   @recording.set_value(index, value)
-  @script = proof_only(Script { start: @script.start, inputs: @recording.inputs })
-  proof share_past(old @script, @script, @position)
-  proof keeps_past(@history, @memory, old @script, @script, @position)
+  proof keeps_past(@history, @memory, (old self).script(), @script(), @position)
   :changed(@run(place - @position))
 }
 
@@ -231,9 +232,7 @@ pub fn Engine.forget_future(edit self) {
   // Going back has already dropped the later checkpoints.
   @recording.forget_untaken()
   @present = @position
-  @script = proof_only(Script { start: @script.start, inputs: @recording.inputs })
-  proof share_past(old @script, @script, @position)
-  proof keeps_past(@history, @memory, old @script, @script, @position)
+  proof keeps_past(@history, @memory, (old self).script(), @script(), @position)
 }
 
 // Every recorded input, oldest first, including those that are ahead of the current position.
@@ -268,25 +267,25 @@ pub fn Engine.go_to(edit self, target: Target) -> ignorable Stop {
   claim if result is :halted { @position < target }
 
   claim if is_deterministic<M>() and target >= 0 {
-    (result is :arrived) == (state_at(@script, target) is not none)
+    (result is :arrived) == (state_at(@script(), target) is not none)
   }
 
   claim if is_deterministic<M>() and 0 <= target <= old @position { result is :arrived }
 
   // The start can always be reached.
   claim if target == 0 { result is :arrived }
-  claim if target <= 0 { @position == 0 and identical(@state(), @script.start) }
+  claim if target <= 0 { @position == 0 and identical(@state(), @start) }
 
   if target < 0 {
     @restore(0)
     return :start
   }
 
-  proof halt_ends_run(@script, @position, @state(), target)
-  proof reaches_earlier(@script, target, @position)
+  proof halt_ends_run(@script(), @position, @state(), target)
+  proof reaches_earlier(@script(), target, @position)
   if target < @position { @restore(target) }
   stop = @run(target - @position)
-  proof halt_ends_run(@script, @position, @state(), target)
+  proof halt_ends_run(@script(), @position, @state(), target)
   stop
 }
 
@@ -316,20 +315,20 @@ pub fn Engine.run_to_breakpoint(
 
   // It stops at the first hit.
   claim if result is :breakpoint {
-    @position > old @position and answers(@script, @position, is_hit, true)
+    @position > old @position and answers(@script(), @position, is_hit, true)
   }
 
   claim every at in old @position + 1..@position + Int(result is not :breakpoint) {
-    answers(@script, at, is_hit, false)
+    answers(@script(), at, is_hit, false)
   }
 
   var left = limit
   while left > 0 {
     decreases left
     invariant @position + left == old @position + limit
-    invariant identical(@script, old @script) and @present == max(old @present, @position)
+    invariant identical(@script(), (old self).script()) and @present == max(old @present, @position)
     invariant if @position == old @position { identical(@machine, old @machine) }
-    invariant every at in old @position + 1..@position + 1 { answers(@script, at, is_hit, false) }
+    invariant every at in old @position + 1..@position + 1 { answers(@script(), at, is_hit, false) }
 
     start = @position
     due = @interval - start % @interval
@@ -362,12 +361,12 @@ pub fn Engine.run_back_to_breakpoint(
   claim result is :breakpoint | :start
   claim if result is :start { @position == 0 }
   claim if is_deterministic<M>() and result is :breakpoint {
-    @position < old @position and answers(@script, @position, is_hit, true)
+    @position < old @position and answers(@script(), @position, is_hit, true)
   }
 
   claim if is_deterministic<M>() {
     every at in @position + Int(result is :breakpoint)..old @position {
-      answers(@script, at, is_hit, false)
+      answers(@script(), at, is_hit, false)
     }
   }
 
@@ -382,18 +381,18 @@ pub fn Engine.run_back_to_breakpoint(
 //
 // It replays only the gap that has the call, however long ago that was.
 pub fn Engine.run_back_to_entry(edit self) -> ignorable Stop {
-  spec inside = depth_at(old @script, old @position)
+  spec inside = depth_at((old self).script(), old @position)
 
   // The function hasn't returned since, and the instruction before was outside it.
   claim if is_deterministic<M>() { result is :arrived | :start }
   claim if result is :start { @position == 0 }
   claim if is_deterministic<M>() and result is :arrived {
-    1 <= @position <= old @position and depth_at(@script, @position - 1) < inside
+    1 <= @position <= old @position and depth_at(@script(), @position - 1) < inside
   }
 
-  claim stays_in(@script, @position, old @position, inside)
+  claim stays_in(@script(), @position, old @position, inside)
 
-  proof depth_counts(@script, @position, @state())
+  proof depth_counts(@script(), @position, @state())
   depth = @machine.call_depth()
   end = @history.end_of_last_gap_below(depth, @position) else {
     @go_to(0)
@@ -427,11 +426,11 @@ fn Engine.run_stretch(
   claim result is not :start
   claim if result is :halted { @position < old @position + count and has_halted(@machine) }
   claim if result is :breakpoint {
-    @position > old @position and answers(@script, @position, is_hit, true)
+    @position > old @position and answers(@script(), @position, is_hit, true)
   }
 
   claim every at in old @position + 1..@position + Int(result is not :breakpoint) {
-    answers(@script, at, is_hit, false)
+    answers(@script(), at, is_hit, false)
   }
 
   claim @history.newest() == (old @history).newest() and @present == max(old @present, @position)
@@ -440,12 +439,12 @@ fn Engine.run_stretch(
   var machine = @machine, done = 0, lowest_depth = machine.call_depth(), stop = Stop.arrived
   while done < count {
     invariant @memory.past == old @memory.past and @memory.capacity == old @memory.capacity
-    invariant stays_in(@script, @position + 1, @position + done + 1, lowest_depth)
+    invariant stays_in(@script(), @position + 1, @position + done + 1, lowest_depth)
     invariant every at in @position + 1..@position + done + 1 {
-      answers(@script, at, is_hit, false)
+      answers(@script(), at, is_hit, false)
     }
 
-    invariant is_on_run(@script, @position + done, State { machine, bytes: @memory.bytes })
+    invariant is_on_run(@script(), @position + done, State { machine, bytes: @memory.bytes })
     invariant if done == 0 {
       identical(machine, @machine) and @memory.bytes == old @memory.bytes
     }
@@ -456,13 +455,13 @@ fn Engine.run_stretch(
     }
 
     proof none_is_due(@recording, @position + done)
-    proof step_stays_on_run(@script, @position + done, machine, @memory, none)
+    proof step_stays_on_run(@script(), @position + done, machine, @memory, none)
     proof step_keeps_history(machine, @memory, none)
     machine.step(edit @memory)
     done += 1
-    proof depth_counts(@script, @position + done, State { machine, bytes: @memory.bytes })
+    proof depth_counts(@script(), @position + done, State { machine, bytes: @memory.bytes })
     lowest_depth = min(lowest_depth, machine.call_depth())
-    proof answer_counts(@script, @position + done, is_hit, machine, @memory)
+    proof answer_counts(@script(), @position + done, is_hit, machine, @memory)
     if is_hit(machine, @memory) {
       stop = :breakpoint
       break
@@ -480,17 +479,17 @@ fn Engine.run_stretch(
 // hit.
 inline fn Engine.take_input(edit self, is_hit: pure fn(M, Memory) -> Bool uses nothing) -> Bool {
   proved require not @recording.is_at(@position + 1) and is_running(@machine)
-  claim @position == old @position + 1 and answers(@script, @position, is_hit, result)
+  claim @position == old @position + 1 and answers(@script(), @position, is_hit, result)
   claim @history.newest() == (old @history).newest() and @present == old @present
 
   input = @recording.take_next()
-  proof step_stays_on_run(@script, @position, @machine, @memory, input)
+  proof step_stays_on_run(@script(), @position, @machine, @memory, input)
   proof step_keeps_history(@machine, @memory, input)
   @machine.take_sent_input(input, edit @memory)
   @position += 1
-  proof depth_counts(@script, @position, State { machine: @machine, bytes: @memory.bytes })
+  proof depth_counts(@script(), @position, State { machine: @machine, bytes: @memory.bytes })
   @history.note_depth(@machine.call_depth())
-  proof answer_counts(@script, @position, is_hit, @machine, @memory)
+  proof answer_counts(@script(), @position, is_hit, @machine, @memory)
   is_hit(@machine, @memory)
 }
 
@@ -526,14 +525,16 @@ fn Engine.find_last(
   end: Size,
   is_hit: pure fn(M, Memory) -> Bool uses nothing,
 ) -> Size? {
-  proved require reaches(@script, end) and end <= @present
-  claim is_last_hit(@script, result, 0, end, is_hit) and @present == old @present
+  proved require reaches(@script(), end) and end <= @present
+  claim is_last_hit(@script(), result, 0, end, is_hit) and @present == old @present
 
   var gap_end = end
   while gap_end > 0 {
     decreases gap_end
-    invariant gap_end <= end and identical(@script, old @script) and reaches(@script, gap_end)
-    invariant is_last_hit(@script, none, gap_end, end, is_hit) and @present == old @present
+    invariant gap_end <= end
+      and identical(@script(), (old self).script())
+      and reaches(@script(), gap_end)
+    invariant is_last_hit(@script(), none, gap_end, end, is_hit) and @present == old @present
 
     if @find_last_in_gap(gap_end, is_hit) is some(hit) { return hit }
     gap_end = @position
@@ -550,28 +551,28 @@ fn Engine.find_last_in_gap(
   is_hit: pure fn(M, Memory) -> Bool uses nothing,
 ) -> Size? {
   require end > 0
-  proved require reaches(@script, end) and end <= @present
-  claim is_last_hit(@script, result, @position, end, is_hit) and @present == old @present
+  proved require reaches(@script(), end) and end <= @present
+  claim is_last_hit(@script(), result, @position, end, is_hit) and @present == old @present
 
   // An importer's build only uses short claims, and needs this one to see that the search ends.
   claim @position < end
 
   @restore(end - 1)
   start = @position
-  proof answer_counts(@script, @position, is_hit, @machine, @memory)
+  proof answer_counts(@script(), @position, is_hit, @machine, @memory)
   var hit: Size? = if is_hit(@machine, @memory) { @position } else { none }
   while @position < end - 1 {
     decreases end - @position
     invariant start <= @position < end and @history.newest() == start
-    invariant identical(@script, old @script) and @present == old @present
-    invariant is_last_hit(@script, hit, start, @position + 1, is_hit)
+    invariant identical(@script(), (old self).script()) and @present == old @present
+    invariant is_last_hit(@script(), hit, start, @position + 1, is_hit)
 
     count = @recording.steps_until_next(@position, end - 1 - @position)
     if count > 0 {
-      proof reaches_earlier(@script, @position + count + 1, end)
+      proof reaches_earlier(@script(), @position + count + 1, end)
       hit = @search_stretch(count, is_hit) else hit
     } else {
-      proof replay_never_halts(@script, @position, @machine, @memory, end)
+      proof replay_never_halts(@script(), @position, @machine, @memory, end)
       if @take_input(is_hit) { hit = @position }
     }
   }
@@ -588,24 +589,24 @@ fn Engine.search_stretch(
   is_hit: pure fn(M, Memory) -> Bool uses nothing,
 ) -> Size? {
   proved require @recording.is_at(@position + count)
-  proved require reaches(@script, @position + count + 1) and @position + count <= @present
+  proved require reaches(@script(), @position + count + 1) and @position + count <= @present
   claim @position == old @position + count
   claim @history.newest() == (old @history).newest() and @present == old @present
-  claim is_last_hit(@script, result, old @position + 1, @position + 1, is_hit)
+  claim is_last_hit(@script(), result, old @position + 1, @position + 1, is_hit)
 
   end = @position + count + 1
   var hit: Size? = none
   for position in @position + 1..end {
     invariant @memory.past == old @memory.past and @memory.capacity == old @memory.capacity
-    invariant is_on_run(@script, position - 1, State { machine: @machine, bytes: @memory.bytes })
-    invariant is_last_hit(@script, hit, @position + 1, position, is_hit)
+    invariant is_on_run(@script(), position - 1, State { machine: @machine, bytes: @memory.bytes })
+    invariant is_last_hit(@script(), hit, @position + 1, position, is_hit)
 
     proof none_is_due(@recording, position - 1)
-    proof replay_never_halts(@script, position - 1, @machine, @memory, end)
-    proof step_stays_on_run(@script, position - 1, @machine, @memory, none)
+    proof replay_never_halts(@script(), position - 1, @machine, @memory, end)
+    proof step_stays_on_run(@script(), position - 1, @machine, @memory, none)
     proof step_keeps_history(@machine, @memory, none)
     @machine.step(edit @memory)
-    proof answer_counts(@script, position, is_hit, @machine, @memory)
+    proof answer_counts(@script(), position, is_hit, @machine, @memory)
     if is_hit(@machine, @memory) { hit = position }
   }
 

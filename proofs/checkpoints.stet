@@ -85,7 +85,7 @@ spec fn History.is_kept_from(self, at: Int, was: History<M>) -> Bool {
   }
 }
 
-// The checkpoints stay right when the inputs change at `now` or later.
+// The state at `now` and the checkpoints stay right when the inputs change at `now` or later.
 internal proof fn keeps_past<M: Machine>(
   history: History<M>,
   memory: Memory,
@@ -95,6 +95,7 @@ internal proof fn keeps_past<M: Machine>(
 ) {
   require history.newest() <= now and agree_before(was, script, now)
   require history.records(was, memory) and history.knows_depths(was, now + 1)
+  claim identical(state_at(was, now), state_at(script, now))
   claim history.records(script, memory) and history.knows_depths(script, now + 1)
 
   // The two runs are the same as far as the checkpoints go.
