@@ -6,7 +6,10 @@ part proofs/checkpoints
 import ./checkpoint { Checkpoint }
 import ./machine { Machine }
 import ./memory { Memory, are_marks, page_count }
-import ./plain { Script, State, agree_before, depth_at, is_on_run, share_past, state_at, stays_in }
+import ./plain {
+  Script, State, agree_before, depth_at, is_on_run, input_changes_nothing_earlier, state_at,
+  stays_in,
+}
 import ./spacing { Spacing }
 
 internal type History<M: Machine> {

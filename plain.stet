@@ -1,6 +1,8 @@
 // The plain run that the engine's claims compare it with. It steps forward from the start with the
 // recorded inputs, and has no checkpoints. Only proofs use it.
 
+part proofs/plain_run
+
 import ./machine { Machine }
 import ./memory { Memory, page_count }
 import ./recording { Input, input_at }
@@ -22,6 +24,26 @@ internal spec fn next<M: Machine>(state: State<M>, input: u64?) -> State<M>? {
   opaque
   if stepped_plainly(state, input) returns some(after) { return after }
   none
+}
+
+// Takes one step on a new memory with an empty log, so that no history can affect it.
+fn stepped_plainly<M: Machine>(state: State<M>, input: u64?) -> State<M>? {
+  stepped(state.machine, Memory.new(state.bytes, page_count(state.bytes.size)), input)
+}
+
+// Takes one step on a copy of this memory, with its log.
+internal fn stepped<M: Machine>(take machine: M, memory: Memory, input: u64?) -> State<M>? {
+  if machine.is_halted() { return none }
+  var scratch = memory.duplicate()
+  advance(edit machine, edit scratch, input)
+  State { machine, bytes: scratch.bytes }
+}
+
+fn advance<M: Machine>(edit machine: M, edit memory: Memory, input: u64?) {
+  match input {
+    some(value) => machine.take_sent_input(value, edit memory)
+    none => machine.step(edit memory)
+  }
 }
 
 // A step depends only on the registers, the bytes and the input, and not on the log. The log is
@@ -46,10 +68,24 @@ pub spec fn only_writes<M: Machine>() -> Bool {
   every machine: M {
     every memory: Memory {
       every input: u64? {
-        if keeps_history(machine, memory, input) returns some(is_kept) { is_kept }
+        if leaves_marks_alone(machine, memory, input) returns some(is_kept) { is_kept }
       }
     }
   }
+}
+
+// Whether one step, on a copy of this memory, leaves the bytes that each mark goes back to as they
+// were, and the log's capacity too.
+internal fn leaves_marks_alone<M: Machine>(
+  take machine: M,
+  memory: Memory,
+  input: u64?,
+) -> ProofOnly<Bool>? {
+  var scratch = memory.duplicate()
+  advance(edit machine, edit scratch, input)
+  is_kept: ProofOnly<Bool> =
+    proof_only(scratch.past == memory.past and scratch.capacity == memory.capacity)
+  is_kept
 }
 
 // If the machine is deterministic, the plain run has this state at this position.
@@ -107,128 +143,12 @@ pub spec fn answers<M: Machine>(
   }
 }
 
+// A breakpoint's test might panic or never end, so a claim has to say that it `returns`. That can
+// be said of a named function's call, but not of a closure's, so this gives the call a name.
 fn ask<M: Machine>(
   is_hit: pure fn(M, Memory) -> Bool uses nothing,
   machine: M,
   memory: Memory,
 ) -> Bool? {
   is_hit(machine, memory)
-}
-
-// Takes one step on a copy of this memory, with its log.
-internal fn stepped<M: Machine>(take machine: M, memory: Memory, input: u64?) -> State<M>? {
-  if machine.is_halted() { return none }
-  var scratch = memory.duplicate()
-  advance(edit machine, edit scratch, input)
-  State { machine, bytes: scratch.bytes }
-}
-
-fn advance<M: Machine>(edit machine: M, edit memory: Memory, input: u64?) {
-  match input {
-    some(value) => machine.take_sent_input(value, edit memory)
-    none => machine.step(edit memory)
-  }
-}
-
-internal fn keeps_history<M: Machine>(
-  take machine: M,
-  memory: Memory,
-  input: u64?,
-) -> ProofOnly<Bool>? {
-  var scratch = memory.duplicate()
-  advance(edit machine, edit scratch, input)
-  is_kept: ProofOnly<Bool> =
-    proof_only(scratch.past == memory.past and scratch.capacity == memory.capacity)
-  is_kept
-}
-
-// The same, on a new memory with an empty log.
-fn stepped_plainly<M: Machine>(state: State<M>, input: u64?) -> State<M>? {
-  stepped(state.machine, Memory.new(state.bytes, page_count(state.bytes.size)), input)
-}
-
-internal proof fn step_stays_on_run<M: Machine>(
-  script: Script<M>,
-  position: Int,
-  machine: M,
-  memory: Memory,
-  input: u64?,
-) {
-  require position >= 0 and is_on_run(script, position, State { machine, bytes: memory.bytes })
-  require input == input_at(script.inputs, position)
-  claim if stepped(machine, memory, input) returns some(after) {
-    is_on_run(script, position + 1, after)
-  }
-}
-
-// Two scripts differ only in the inputs that are sent at `end` or later.
-internal spec fn agree_before<M: Machine>(one: Script<M>, other: Script<M>, end: Int) -> Bool {
-  identical(one.start, other.start)
-    and every at in 0..end { input_at(one.inputs, at) == input_at(other.inputs, at) }
-}
-
-// An input doesn't change what came before it.
-internal proof fn share_past<M: Machine>(one: Script<M>, other: Script<M>, position: Int) {
-  require agree_before(one, other, position)
-  decreases max(position, 0)
-  claim identical(state_at(one, position), state_at(other, position))
-  claim depth_at(one, position) == depth_at(other, position)
-
-  if position > 0 { share_past(one, other, position - 1) }
-}
-
-internal proof fn halt_ends_run<M: Machine>(
-  script: Script<M>,
-  position: Int,
-  state: State<M>,
-  later: Int,
-) {
-  require position >= 0 and is_on_run(script, position, state)
-  claim if is_deterministic<M>() { state_at(script, position) is not none }
-  claim if is_deterministic<M>() and position < later and has_halted(state.machine) {
-    state_at(script, later) is none
-  }
-}
-
-internal proof fn answer_counts<M: Machine>(
-  script: Script<M>,
-  position: Int,
-  is_hit: pure fn(M, Memory) -> Bool uses nothing,
-  machine: M,
-  memory: Memory,
-) {
-  require is_on_run(script, position, State { machine, bytes: memory.bytes })
-  claim if ask(is_hit, machine, memory) returns some(answer) {
-    answers(script, position, is_hit, answer)
-  }
-}
-
-// A replay needn't test for a halt, since the run got further before.
-internal proof fn replay_never_halts<M: Machine>(
-  script: Script<M>,
-  position: Int,
-  machine: M,
-  memory: Memory,
-  later: Int,
-) {
-  require 0 <= position < later
-    and is_on_run(script, position, State { machine, bytes: memory.bytes })
-  require reaches(script, later)
-  claim is_running(machine)
-}
-
-internal proof fn depth_counts<M: Machine>(script: Script<M>, position: Int, state: State<M>) {
-  require is_on_run(script, position, state)
-  claim if is_deterministic<M>() and state.machine.call_depth() returns depth {
-    depth_at(script, position) == depth
-  }
-}
-
-internal proof fn reaches_earlier<M: Machine>(script: Script<M>, earlier: Int, later: Int) {
-  claim if earlier <= later and reaches(script, later) { reaches(script, earlier) }
-}
-
-internal proof fn step_keeps_history<M: Machine>(machine: M, memory: Memory, input: u64?) {
-  require only_writes<M>()
-  claim if keeps_history(machine, memory, input) returns some(is_kept) { is_kept }
 }

@@ -2,8 +2,8 @@
 // methods are proved here for any machine, and not only for the ones in this folder.
 
 import ./plain {
-  State, depth_at, has_halted, is_deterministic, is_on_run, next, reaches_earlier, share_past,
-  state_at, stays_in, stepped,
+  State, depth_at, has_halted, is_deterministic, is_on_run, next, reaches_earlier,
+  input_changes_nothing_earlier, state_at, stays_in, stepped,
 }
 import ./rewind { Engine, Input, Machine, Memory, Stop }
 
@@ -65,7 +65,7 @@ pub fn try_another_and_go_back<M: Machine>(edit engine: Engine<M>, value: u64, t
 
   engine.forget_future()
   _ = engine.send(value)
-  proof share_past((old engine).script(), engine.script(), target)
+  proof input_changes_nothing_earlier((old engine).script(), engine.script(), target)
   engine.go_to(target)
 }
 
@@ -87,7 +87,7 @@ pub fn change_and_go_back<M: Machine>(
   _ = engine.change_input(position, value)
 
   // The two runs are the same as far as the target, so the new one gets there too.
-  proof share_past((old engine).script(), engine.script(), target)
+  proof input_changes_nothing_earlier((old engine).script(), engine.script(), target)
   proof reaches_earlier((old engine).script(), target, old engine.position)
   engine.go_to(target)
 }

@@ -9,13 +9,13 @@ pub module
 part running, searching
 
 import ./budget as budgets
-import ./history { History, keeps_past }
+import ./history { History, checkpoints_stay_right }
 import ./machine as machines
 import ./memory as memories
 import ./plain {
   Script, State, answer_counts, answers, depth_at, depth_counts, halt_ends_run, has_halted,
   is_deterministic, is_on_run, is_running, reaches, reaches_earlier, replay_never_halts, state_at,
-  only_writes, step_keeps_history, stays_in, step_stays_on_run,
+  only_writes, step_only_writes, stays_in, step_stays_on_run,
 }
 import ./recording as recordings { Recording, none_is_due }
 
@@ -179,7 +179,7 @@ pub fn Engine.send(edit self, value: u64) -> SendResult {
   if @recording.is_full() { return :full }
   @recording.add(Input { position: @position, value })
   @present += 1
-  proof keeps_past(@history, @memory, (old self).script(), @script(), @position)
+  proof checkpoints_stay_right(@history, @memory, (old self).script(), @script(), @position)
   @step()
   :accepted
 }
@@ -221,7 +221,7 @@ pub fn Engine.change_input(edit self, position: Int, value: u64) -> ChangeResult
   // Going back drops the checkpoints that came of the old value.
   if position < place { @restore(position) }
   @recording.set_value(index, value)
-  proof keeps_past(@history, @memory, (old self).script(), @script(), @position)
+  proof checkpoints_stay_right(@history, @memory, (old self).script(), @script(), @position)
   :changed(@run(place - @position))
 }
 
@@ -234,7 +234,7 @@ pub fn Engine.forget_future(edit self) {
   // Going back has already dropped the later checkpoints.
   @recording.forget_untaken()
   @present = @position
-  proof keeps_past(@history, @memory, (old self).script(), @script(), @position)
+  proof checkpoints_stay_right(@history, @memory, (old self).script(), @script(), @position)
 }
 
 // Every recorded input, oldest first, including those that are ahead of the current position.

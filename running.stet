@@ -44,7 +44,7 @@ fn Engine.run_stretch(
 
     proof none_is_due(@recording, @position + done)
     proof step_stays_on_run(@script(), @position + done, machine, @memory, none)
-    proof step_keeps_history(machine, @memory, none)
+    proof step_only_writes(machine, @memory, none)
     machine.step(edit @memory)
     done += 1
     proof depth_counts(@script(), @position + done, State { machine, bytes: @memory.bytes })
@@ -72,7 +72,7 @@ inline fn Engine.take_input(edit self, is_hit: pure fn(M, Memory) -> Bool uses n
 
   input = @recording.take_next()
   proof step_stays_on_run(@script(), @position, @machine, @memory, input)
-  proof step_keeps_history(@machine, @memory, input)
+  proof step_only_writes(@machine, @memory, input)
   @machine.take_sent_input(input, edit @memory)
   @position += 1
   proof depth_counts(@script(), @position, State { machine: @machine, bytes: @memory.bytes })

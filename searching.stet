@@ -103,7 +103,7 @@ fn Engine.search_stretch(
     proof none_is_due(@recording, position - 1)
     proof replay_never_halts(@script(), position - 1, @machine, @memory, end)
     proof step_stays_on_run(@script(), position - 1, @machine, @memory, none)
-    proof step_keeps_history(@machine, @memory, none)
+    proof step_only_writes(@machine, @memory, none)
     @machine.step(edit @memory)
     proof answer_counts(@script(), position, is_hit, @machine, @memory)
     if is_hit(@machine, @memory) { hit = position }

@@ -86,7 +86,7 @@ spec fn History.is_kept_from(self, at: Int, was: History<M>) -> Bool {
 }
 
 // The state at `now` and the checkpoints stay right when the inputs change at `now` or later.
-internal proof fn keeps_past<M: Machine>(
+internal proof fn checkpoints_stay_right<M: Machine>(
   history: History<M>,
   memory: Memory,
   was: Script<M>,
@@ -102,6 +102,6 @@ internal proof fn keeps_past<M: Machine>(
   prove every at in 0..now + 1 {
     identical(state_at(was, at), state_at(script, at)) and depth_at(was, at) == depth_at(script, at)
   } by {
-    share_past(was, script, at)  // An input doesn't change what came before it.
+    input_changes_nothing_earlier(was, script, at)  // An input doesn't change what came before it.
   }
 }
