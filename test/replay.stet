@@ -2,19 +2,9 @@
 // are too many long runs for a test. An argument gives the number of runs for each limit.
 import random
 import rewind { Engine, Machine, Memory }
+import ../fixtures/limits { Limit }
 
 const pages = 8
-
-// With a budget of `times` the memory's size or more, and a run of up to `length` intervals, one
-// move back replays at most `jump` times its distance, and a walk at most `walk` times.
-table Limit | times: Size | length: Size | jump: Int | walk: Int {
-  short_16  | 16          | 20_000       | 10        | 15
-  short_32  | 32          | 20_000       | 2         | 6
-  short_64  | 64          | 20_000       | 1         | 4
-  long_16   | 16          | 1_000_000    | 40        | 30
-  long_32   | 32          | 1_000_000    | 4         | 9
-  long_64   | 64          | 1_000_000    | 1         | 5
-}
 
 // Which pages a machine writes. `erratic` writes a random run of them, and draws again after
 // `span`.
