@@ -48,8 +48,8 @@ pub unique type Memory {
   // The most entries that the budget has room for.
   internal readonly capacity: Size,
   // `bytes.memory_size` sees into private fields, unless the type holds a seal. A machine that
-  // could measure the log would run differently in a replay.
-  seal: Unmeasurable<Bool>,
+  // could measure the log would run differently in a replay. Only tests use the number inside.
+  seal: Unmeasurable<Int>,
   // For proofs, the bytes that each mark goes back to. The last is where this period began.
   internal readonly past: ProofOnly<List<List<u8>>>,
 } where entries.size <= capacity
@@ -90,7 +90,7 @@ internal fn Memory.new(take bytes: List<u8>, capacity: Size) -> Memory {
   entries.reserve_exact(capacity)
   pool.reserve_exact(capacity * page_size)
   stamps = List.filled(page_count(bytes.size), 0)
-  seal = Unmeasurable(true)
+  seal = Unmeasurable(0)
   past: ProofOnly<List<List<u8>>> = proof_only([bytes])
   Memory {
     bytes,

@@ -2,15 +2,11 @@ import ./budget { Room, Sizes }
 import ./tests/measure { size_in_list }
 
 // A test's machine calls this in each step. Going back resets a machine's registers and bytes, so
-// the count is kept in an extra stamp, after the last page's, which the engine never touches.
-pub fn count_step(edit memory: Memory) {
-  at = page_count(memory.bytes.size)
-  if memory.stamps.size == at { memory.stamps.push(0) }
-  memory.stamps[at] += 1
-}
+// the count is kept in the seal, whose contents no other code and no claim looks at.
+pub fn count_step(edit memory: Memory) { reveal memory.seal += 1 }
 
 // How many instructions have really run on this memory, including every replay.
-pub fn steps_run(memory: Memory) -> Int { memory.stamps.get(page_count(memory.bytes.size)) else 0 }
+pub fn steps_run(memory: Memory) -> Int { reveal memory.seal }
 
 // A merge only looks at a checkpoint's mark.
 fn marked(mark: Size) -> Checkpoint {
