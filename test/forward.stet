@@ -2,6 +2,7 @@
 import bytes
 import random
 import rewind { Engine, Machine, Memory }
+import ../fixtures/sizes { zeros }
 
 // Instruction k stores k mod 256 in byte 0. But after the first `delay` instructions, it goes once
 // through `pages` pages, and stores it in the first byte of each.
@@ -32,8 +33,6 @@ Painter<n> is Machine {
   fn call_depth(self) -> Int { 0 }
   fn size_in_bytes(self) -> Size { bytes.memory_size(self) else panic("it can be measured") }
 }
-
-fn zeros(size: Size) -> List<u8> { List.filled(size, u8(0)) }
 
 fn time_run<M: Machine>(
   machine: M,

@@ -1,28 +1,14 @@
 // Records and changes a million inputs in a hundred million positions, which takes a built program.
-import rewind { Engine, Machine, Memory }
+import rewind { Engine }
+import ../fixtures/counter { Counter }
+import ../fixtures/sizes { page_size, zeros }
 
 const input_count = 1_000_000
 const end = 100_000_000
 const last_total = 2_524_500_000
 
-// An instruction adds the gain to the total. An input becomes the gain, and is stored in byte 300.
-data Counter { total: Int = 0, gain: Int = 1 }
-
-Counter is Machine {
-  inline fn step(edit self, edit _memory: Memory) { @total += @gain }
-
-  fn take_sent_input(edit self, input: u64, edit memory: Memory) {
-    @gain = Int(input)
-    memory.write(300, u8(input))
-  }
-
-  fn is_halted(self) -> Bool { false }
-  fn call_depth(self) -> Int { 0 }
-  fn size_in_bytes(self) -> Size { 16 }
-}
-
 fn new_engine(interval: Size) -> Engine<Counter> {
-  Engine.new(Counter {}, List.filled(512, u8(0)), 17_000_000, interval, input_count)
+  Engine.new(Counter {}, zeros(2 * page_size), 17_000_000, interval, input_count)
 }
 
 fn send(edit engine: Engine<Counter>, value: u64) {

@@ -1,36 +1,12 @@
 // Checks README.md's limits on replaying, for runs of any length and many ways of writing. There
 // are too many long runs for a test. An argument gives the number of runs for each limit.
 import random
-import rewind { Engine, Machine, Memory }
+import rewind { Engine }
 import ../fixtures/limits { Limit }
+import ../fixtures/sizes { page_size, zeros }
+import ../fixtures/sweeper { Habit, Sweeper }
 
 const pages = 8
-
-// Which pages a machine writes. `erratic` writes a random run of them, and draws again after
-// `span`.
-type Habit = steady | bursts(Size, Size) | erratic(Size)
-
-data Writer { habit: Habit, count: Int = 0 }
-
-Writer is Machine {
-  inline fn step(edit self, edit memory: Memory) {
-    (first, count) = match @habit {
-      :steady => (0, pages)
-      :bursts(burst, pause) => (0, if @count % (burst + pause) < burst { pages } else { 0 })
-      :erratic(span) => {
-        var rng = random.new(u64((span << 32) + @count / span))
-        (rng.below(pages), rng.below(pages + 1))
-      }
-    }
-
-    for page in first..first + count { memory.write(page % pages * 256, 1) }
-    @count += 1
-  }
-
-  fn is_halted(self) -> Bool { false }
-  fn call_depth(self) -> Int { 0 }
-  fn size_in_bytes(self) -> Size { 64 }
-}
 
 fn draw_span(edit rng: random.Rng) -> Size { 1 + rng.below(1 << rng.below(14)) }
 
@@ -54,7 +30,7 @@ fn Worst.note_gaps(edit self, checkpoints: [Size], furthest: Size) {
 }
 
 fn Worst.note_run(edit self, habit: Habit, budget: Size, length: Size) {
-  var engine = Engine.new(Writer { habit }, List.filled(pages * 256, u8(0)), budget, 1)
+  var engine = Engine.new(Sweeper { pages, habit, size: 64 }, zeros(pages * page_size), budget, 1)
   for _ in 0..length {
     engine.step()
     @note_gaps(engine.checkpoints(), engine.position)
@@ -75,7 +51,7 @@ fn main() {
   for limit in Limit.all {
     var rng = random.new(1), worst = Worst {}
     for _ in 0..runs {
-      least = limit.times * pages * 256
+      least = limit.times * pages * page_size
       budget = least + rng.below(least >> rng.below(15))
       worst.note_run(
         draw_habit(edit rng),

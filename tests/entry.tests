@@ -1,6 +1,6 @@
 import rewind { Engine, Machine, Memory, Stop }
+import ../fixtures/sizes { page_size, zeros }
 import ../memory { count_step, steps_run }
-import ./sweeper { zeros }
 
 // Its memory is a script, in which "(" is a call, ")" is a return, and "." is anything else.
 data Caller { at: Size = 0, end: Size, depth: Int = 0 }
@@ -113,7 +113,7 @@ Leaper is Machine {
 }
 
 test "an instruction that makes several calls is the entry of them all" {
-  var engine = Engine.new(Leaper {}, zeros(1), 1 << 20, each(1, 3, 10_000))
+  var engine = Engine.new(Leaper {}, zeros(page_size), 1 << 20, each(1, 3, 10_000))
   engine.run(8)
   from = each(1..=8)
   engine.go_to(from)

@@ -1,38 +1,14 @@
-import rewind { BudgetTooSmall, Engine, Input, Machine, Memory }
-import ./sweeper { Sweeper, zeros }
-
-const halt: u64 = 0
-const interrupt: u64 = 99
-
-// An instruction adds the gain to the total. An input that isn't one of those above becomes the
-// gain, and is stored in byte 300.
-data Counter { total: Int = 0, gain: Int = 1, depth: Int = 0, has_halted: Bool = false }
-
-Counter is Machine {
-  fn step(edit self, edit _memory: Memory) { @total += @gain }
-
-  fn take_sent_input(edit self, input: u64, edit memory: Memory) {
-    if input == halt {
-      @has_halted = true
-    } else if input == interrupt {
-      @depth += 1
-    } else {
-      @gain = Int(input)
-      memory.write(300, u8(input))
-    }
-  }
-
-  fn is_halted(self) -> Bool { @has_halted }
-  fn call_depth(self) -> Int { @depth }
-  fn size_in_bytes(self) -> Size { 32 }
-}
+import rewind { BudgetTooSmall, Engine, Input, Machine }
+import ../fixtures/counter { Counter, halt, interrupt }
+import ../fixtures/sizes { page_size, zeros }
+import ../fixtures/sweeper { Sweeper }
 
 // What a Counter with 512 bytes needed before there were inputs.
 const smallest_budget = 1232
 
 fn with_room_for(max_inputs: Size) -> Engine<Counter> {
   budget = each(smallest_budget + 16 * max_inputs, 1 << 20)
-  Engine.new(Counter {}, zeros(2), budget, each(1, 2, 3, 10_000), max_inputs)
+  Engine.new(Counter {}, zeros(2 * page_size), budget, each(1, 2, 3, 10_000), max_inputs)
 }
 
 fn game() -> Engine<Counter> {
@@ -130,25 +106,26 @@ test "an input can halt the machine, and a refusal gives the first reason that a
 }
 
 test "there's no room for inputs unless it's asked for" {
-  expect Engine.new(Counter {}, zeros(2), 0) fails refusal and refusal.needed == smallest_budget
-  var engine = Engine.new(Counter {}, zeros(2), each(smallest_budget, 1 << 20))
+  expect Engine.new(Counter {}, zeros(2 * page_size), 0) fails refusal
+    and refusal.needed == smallest_budget
+  var engine = Engine.new(Counter {}, zeros(2 * page_size), each(smallest_budget, 1 << 20))
   expect engine.send(5) == :full
 }
 
 test "the smallest budget holds all the inputs that were asked for" {
   needed = smallest_budget + 16_000
-  expect Engine.new(Counter {}, zeros(2), needed - 1, max_inputs: 1000) fails refusal
+  expect Engine.new(Counter {}, zeros(2 * page_size), needed - 1, max_inputs: 1000) fails refusal
     and refusal == BudgetTooSmall { budget: needed - 1, needed }
-  var engine = Engine.new(Counter {}, zeros(2), needed, max_inputs: 1000)
+  var engine = Engine.new(Counter {}, zeros(2 * page_size), needed, max_inputs: 1000)
   for _ in 0..1000 { expect engine.send(5) == :accepted }
   expect engine.send(5) == :full and engine.history_size() <= needed
 }
 
 test "a machine that doesn't take inputs ignores them, but they're recorded and charged" {
-  var engine = Engine.new(Sweeper { pages: 1 }, zeros(1), 1 << 20, max_inputs: 1)
+  var engine = Engine.new(Sweeper { pages: 1 }, zeros(page_size), 1 << 20, max_inputs: 1)
   size = engine.history_size()
   expect engine.send(u64.max_value()) == :accepted and engine.position == 1
-  expect engine.machine == Sweeper { pages: 1 } and engine.memory.bytes == zeros(1)
+  expect engine.machine == Sweeper { pages: 1 } and engine.memory.bytes == zeros(page_size)
   expect engine.inputs() == [Input { position: 0, value: u64.max_value() }]
   expect engine.history_size() == size + 16
 }
@@ -217,7 +194,7 @@ test "an input can be changed back, or to the value that it has" {
 }
 
 test "an input can be changed to any u64" {
-  var engine = Engine.new(Sweeper { pages: 1 }, zeros(1), 1 << 20, max_inputs: 1)
+  var engine = Engine.new(Sweeper { pages: 1 }, zeros(page_size), 1 << 20, max_inputs: 1)
   value: u64 = each(0, u64.max_value())
   expect engine.send(1) == :accepted and engine.change_input(0, value) == :changed(:arrived)
   expect engine.inputs() == [Input { position: 0, value }]

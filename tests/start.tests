@@ -1,6 +1,6 @@
 import bytes
 import rewind { Engine, Input, Machine, Memory, Stop }
-import ./sweeper { zeros }
+import ../fixtures/sizes { page_size, zeros }
 
 // An input sets the speed, and the road ends at 100.
 data Car { distance: Int = 0, speed: Int = 0 }
@@ -18,7 +18,7 @@ fn go_back(edit engine: Engine<Car>, distance: Int) -> Stop {
 }
 
 test "going back too far stops at the start, and keeps the inputs and the present" {
-  var engine = Engine.new(Car {}, zeros(1), 1 << 20, max_inputs: 4)
+  var engine = Engine.new(Car {}, zeros(page_size), 1 << 20, max_inputs: 4)
   expect engine.send(1) == :accepted
   engine.run(4)
   expect engine.position == 5 and engine.machine.distance == 4
@@ -33,7 +33,7 @@ test "going back too far stops at the start, and keeps the inputs and the presen
 
 // Changes the first input so that the car halts early, and then goes before the start.
 fn after_an_early_halt() -> Engine<Car> {
-  var engine = Engine.new(Car {}, zeros(1), 1 << 20, max_inputs: 4)
+  var engine = Engine.new(Car {}, zeros(page_size), 1 << 20, max_inputs: 4)
   expect engine.send(1) == :accepted
   engine.run(4)
   expect engine.send(2) == :accepted

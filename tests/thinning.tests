@@ -1,15 +1,23 @@
 import rewind { BudgetTooSmall, Engine }
+import ../fixtures/sizes { page_size, zeros }
+import ../fixtures/sweeper { Sweeper }
 import ./scrambler { every_state, first_state, smallest_budget }
-import ./sweeper { Sweeper, zeros }
 
 test "a budget that couldn't keep the start and the newest checkpoint is refused" {
-  expect Engine.new(Sweeper { pages: 4 }, zeros(4), 2048) fails BudgetTooSmall { needed: 2304, .. }
+  expect Engine.new(Sweeper { pages: 4 }, zeros(4 * page_size), 2048) fails BudgetTooSmall {
+    needed: 2304,
+    ..,
+  }
 }
 
 test "the room for inputs adds to the smallest budget, however much is asked for" {
   max_inputs = each(0, 1, 1000, 1 << 56)
-  expect Engine.new(Sweeper { pages: 4 }, zeros(4), 2303, max_inputs: max_inputs) fails refusal
-    and refusal.needed == 2304 + 16 * max_inputs
+  expect Engine.new(
+    Sweeper { pages: 4 },
+    zeros(4 * page_size),
+    2303,
+    max_inputs: max_inputs,
+  ) fails refusal and refusal.needed == 2304 + 16 * max_inputs
 }
 
 test "each checkpoint is charged the machine's whole size" {
@@ -19,7 +27,7 @@ test "each checkpoint is charged the machine's whole size" {
 }
 
 test "the history's size counts each stamp, checkpoint and saved page" {
-  var engine = Engine.new(Sweeper { pages: 3, size: 100 }, zeros(5), 1 << 20, 10)
+  var engine = Engine.new(Sweeper { pages: 3, size: 100 }, zeros(5 * page_size), 1 << 20, 10)
   (stamps, checkpoint, page) = (5 * 8, 100 + 32, 256 + 16)
   expect engine.history_size() == stamps + checkpoint
   engine.run(25)
@@ -41,7 +49,7 @@ test "with the smallest budget, every state can still be reached" {
 
 test "a machine that rewrites all its memory in each step stays within every budget" {
   for budget in 2304..10_000 by 97 {
-    var engine = Engine.new(Sweeper { pages: 4 }, zeros(4), budget, 1)
+    var engine = Engine.new(Sweeper { pages: 4 }, zeros(4 * page_size), budget, 1)
     for _ in 0..60 {
       engine.step()
       expect engine.history_size() <= budget
@@ -53,12 +61,12 @@ test "a machine that rewrites all its memory in each step stays within every bud
     }
 
     engine.go_to(0)
-    expect engine.memory.bytes == zeros(4) and engine.machine.count == 0
+    expect engine.memory.bytes == zeros(4 * page_size) and engine.machine.count == 0
   }
 }
 
 test "nothing is thinned while it all fits" {
-  var engine = Engine.new(Sweeper { pages: 4 }, zeros(4), 120_000, 1)
+  var engine = Engine.new(Sweeper { pages: 4 }, zeros(4 * page_size), 120_000, 1)
   engine.run(100)
   expect engine.checkpoints().size == 101
 }
@@ -67,7 +75,7 @@ test "nothing is thinned while it all fits" {
 // room for about 100, out of 20,000.
 test "recent checkpoints stay dense, and no gap is over half of its age" {
   (pages, budget) = each((0, 120_000), (8, 240_000))
-  var engine = Engine.new(Sweeper { pages }, zeros(8), budget, 1)
+  var engine = Engine.new(Sweeper { pages }, zeros(8 * page_size), budget, 1)
   for _ in 0..200 {
     engine.run(101)
     now = engine.position
@@ -81,7 +89,7 @@ test "recent checkpoints stay dense, and no gap is over half of its age" {
 }
 
 test "going back to a thin part of history makes it dense again" {
-  var engine = Engine.new(Sweeper { pages: 1 }, zeros(1), 120_000, 1)
+  var engine = Engine.new(Sweeper { pages: 1 }, zeros(page_size), 120_000, 1)
   engine.run(10_000)
   expect not engine.checkpoints().has(4998)
   engine.go_to(5000)
@@ -101,8 +109,8 @@ test "moves are right at a tight budget, between bursts of writes" (
 ) {
   size = setup.pages + setup.unwritten
   budget = size * 552 + 96 + setup.spare * 1136
-  machine = Sweeper { pages: setup.pages, burst: setup.burst, pause: setup.pause }
-  var engine = Engine.new(machine, zeros(size), budget, 1)
+  machine = Sweeper { pages: setup.pages, habit: :bursts(setup.burst, setup.pause) }
+  var engine = Engine.new(machine, zeros(size * page_size), budget, 1)
   for target in targets {
     engine.go_to(target)
     var written = 0

@@ -2,7 +2,7 @@
 import rewind { Engine, Machine, Memory }
 import sim
 import tasks
-import ./sweeper { zeros }
+import ../fixtures/sizes { page_size, zeros }
 
 // A store is one byte by `write`, or any number by `write_bytes`.
 type Store = byte | bytes(u8)
@@ -24,7 +24,7 @@ Eraser is Machine {
 }
 
 fn history_sizes(machine: Eraser) -> List<Int> {
-  var engine = Engine.new(machine, zeros(2), 1 << 20, 10), sizes = List<Int>()
+  var engine = Engine.new(machine, zeros(2 * page_size), 1 << 20, 10), sizes = List<Int>()
   for position in [0, 1, 9, 10, 11] {
     engine.go_to(position)
     sizes.push(engine.history_size())
@@ -44,7 +44,7 @@ type Move = run(Int) | go_to(Int)
 fn panics(machine: Eraser, move: Move) -> Bool {
   sim.allow_panics(1)
   tasks.isolated(() => {
-    var engine = Engine.new(machine, zeros(1), 1 << 20)
+    var engine = Engine.new(machine, zeros(page_size), 1 << 20)
     match move {
       :run(count) => engine.run(count)
       :go_to(target) => engine.go_to(target)
