@@ -2,7 +2,7 @@
 import bytes
 import random
 import rewind { Engine, Machine, Memory }
-import ../fixtures/sizes { zeros }
+import ../fixtures/sizes { page_size, smallest_budget, zeros }
 
 // Instruction k stores k mod 256 in byte 0. But after the first `delay` instructions, it goes once
 // through `pages` pages, and stores it in the first byte of each.
@@ -12,7 +12,7 @@ Clearer is Machine {
   inline fn step(edit self, edit memory: Memory) {
     page = @count - @delay
     @count += 1
-    memory.write(if 0 <= page < @pages { page * 256 } else { 0 }, u8.wrap(@count))
+    memory.write(if 0 <= page < @pages { page * page_size } else { 0 }, u8.wrap(@count))
   }
 
   fn is_halted(self) -> Bool { false }
@@ -69,32 +69,40 @@ fn compare_budgets(pages: u32, memory_size: Size, count: Size, tight: Size, room
   )
 }
 
+// A budget at or near the smallest is about as quick as one that's only a few percent more.
 fn check_tight_budgets() {
-  compare_budgets(1 << 17, 64 << 20, 100_000_000, tight: 144_703_616, roomy: 150_000_000)
-  compare_budgets(1 << 18, 64 << 20, 100_000_000, tight: 144_703_616, roomy: 150_000_000)
-  compare_budgets(1 << 18, 64 << 20, 100_000_000, tight: 144_769_152, roomy: 150_000_000)
-  compare_budgets(1 << 20, 256 << 20, 100_000_000, tight: 578_814_080, roomy: 590_558_003)
-  compare_budgets(1 << 20, 256 << 20, 1_000_000_000, tight: 578_814_080, roomy: 590_558_003)
+  small = smallest_budget(Clearer { pages: 0 }, 64 << 20)
+  roomy = 150_000_000  // This is 4% more.
+  compare_budgets(1 << 17, 64 << 20, 100_000_000, tight: small, roomy: roomy)
+  compare_budgets(1 << 18, 64 << 20, 100_000_000, tight: small, roomy: roomy)
+  compare_budgets(1 << 18, 64 << 20, 100_000_000, tight: small + (64 << 10), roomy: roomy)
+
+  large = smallest_budget(Clearer { pages: 0 }, 256 << 20)
+  advised = (256 << 20) * 22 / 10  // README.md's 2.2 times the memory is 2% more.
+  compare_budgets(1 << 20, 256 << 20, 100_000_000, tight: large, roomy: advised)
+  compare_budgets(1 << 20, 256 << 20, 1_000_000_000, tight: large, roomy: advised)
 }
 
 fn check_smallest_budget() {
   machine = Clearer { pages: 1 << 20 }
-  var engine = Engine.new(machine, zeros(256 << 20), 578_814_080)
+  smallest = smallest_budget(machine, 256 << 20)
+  var engine = Engine.new(machine, zeros(256 << 20), smallest)
   engine.run(100_000_000)
-  if engine.memory.bytes[256] != 2 { panic("the second page wasn't written") }
+  if engine.memory.bytes[page_size] != 2 { panic("the second page wasn't written") }
   engine.step_back()
   if engine.memory.bytes[0] != 255 { panic("the step back went astray") }
   engine.go_to(0)
   if engine.memory.bytes.any(byte => byte != 0) { panic("the start wasn't restored") }
 
-  _ = Engine.new(machine, zeros(256 << 20), 578_814_079) catch _ { return }
+  _ = Engine.new(machine, zeros(256 << 20), smallest - 1) catch _ { return }
   panic("a budget below the smallest was accepted")
 }
 
 // Pages that were written long ago cost nothing more, however many they are, whenever they were
 // written and whatever the budget. So a run takes about as long as its busy and quiet parts alone.
 fn check_old_pages() {
-  (memory_size, smallest, count, interval) = (16 << 20, 36_176_000, 4_000_000, 100)
+  (memory_size, count, interval) = (16 << 20, 4_000_000, 100)
+  smallest = smallest_budget(Clearer { pages: 0 }, memory_size)
   var rng = random.new(1)
   for spare_bits in 8..=26 {
     for _ in 0..8 {
@@ -159,8 +167,11 @@ fn main() {
   check_checkpoint_cost(Painter<32_768> {})
   check_checkpoint_cost(Painter<200_000> {})
   check_checkpoint_cost(Painter<1_048_576> {})
+
+  // These are README.md's budgets of 16 and 64 for that machine and its memory, rounded up.
   check_large_machine(36_000_000)
   check_large_machine(144_000_000)
+
   check_old_pages()
   check_tight_budgets()
   check_smallest_budget()

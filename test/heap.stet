@@ -60,6 +60,7 @@ fn check<M: Machine>(what: Str, machine: M, memory_size: Size, budget: Size, inp
 fn main() {
   // The heap is only counted under a limit.
   tasks.isolated(limits: tasks.Limits { memory: 1 << 30 }, () => {
+    // The allocator rounds each size differently, so one of these is far from a round number.
     for budget in [1_000_000, 5_555_555, 16 << 20] {
       check("many pages", Cpu<1> { pages: 16 }, 1 << 18, budget)
       check("no pages", Cpu<1> { pages: 0 }, 0, budget)

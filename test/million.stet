@@ -1,14 +1,18 @@
 // Records and changes a million inputs in a hundred million positions, which takes a built program.
 import rewind { Engine }
 import ../fixtures/counter { Counter }
-import ../fixtures/sizes { page_size, zeros }
+import ../fixtures/sizes { input_cost, page_size, zeros }
 
 const input_count = 1_000_000
+
+// The inputs leave a megabyte for history, which has to be thinned to fit.
+const budget = input_count * input_cost + 1_000_000
+
 const end = 100_000_000
 const last_total = 2_524_500_000
 
 fn new_engine(interval: Size) -> Engine<Counter> {
-  Engine.new(Counter {}, zeros(2 * page_size), 17_000_000, interval, input_count)
+  Engine.new(Counter {}, zeros(2 * page_size), budget, interval, input_count)
 }
 
 fn send(edit engine: Engine<Counter>, value: u64) {

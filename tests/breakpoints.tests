@@ -1,12 +1,13 @@
 import rewind { Engine }
-import ./scrambler { Scrambler, first_state, smallest_budget }
+import ../fixtures/sizes { smallest_budget }
+import ./scrambler { Scrambler, first_state }
 
 const steps = 40
 
 // The machine has run to its halt. The checkpoints are 10 apart, or only at the start and the end.
 fn finished(has_room: Bool) -> Engine<Scrambler> {
   first = first_state(5, 600, steps)
-  budget = if has_room { 1 << 20 } else { smallest_budget(first) }
+  budget = if has_room { 1 << 20 } else { smallest_budget(first.machine, first.bytes.size) }
   var engine = Engine.new(first.machine, first.bytes, budget, 10)
   engine.run(steps)
   engine
@@ -47,6 +48,7 @@ test "a hit at the limit, or where the machine halts, counts as a hit" {
 }
 
 test "a hit at the very end of a wide gap leaves dense checkpoints behind it" {
+  // The budget has room for some 25 checkpoints, so the oldest gap is wide.
   first = first_state(5, 600, 2000)
   var engine = Engine.new(first.machine, first.bytes, 30_000, 1)
   engine.run(2000)

@@ -2,7 +2,7 @@
 // interval is one instruction here, since thinning only depends on the number of intervals.
 import rewind { Engine, Interval, Machine, Memory }
 import ../fixtures/limits { Limit }
-import ../fixtures/sizes { page_size, zeros }
+import ../fixtures/sizes { page_size, smallest_budget, zeros }
 import ../fixtures/sweeper { Habit, Sweeper }
 import ../memory { count_step, steps_run }
 
@@ -171,7 +171,8 @@ test "README.md's limit for a move holds for any zigzag and any bursts" (
 }
 
 test "at the smallest budget, a move back is quick as far as the newest checkpoint" {
-  var engine = counted_engine(Sweeper { pages: 4 }, 2304, 100)
+  sweeper = Sweeper { pages: 4 }
+  var engine = counted_engine(sweeper, smallest_budget(sweeper, 4 * page_size), 100)
   engine.run(10_099)
   for _ in 0..99 {
     before = steps_run(engine.memory)

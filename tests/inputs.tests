@@ -1,14 +1,16 @@
 import rewind { BudgetTooSmall, Engine, Input, Machine }
 import ../fixtures/counter { Counter, halt, interrupt }
-import ../fixtures/sizes { page_size, zeros }
+import ../fixtures/sizes { input_cost, page_size, smallest_budget, zeros }
 import ../fixtures/sweeper { Sweeper }
 
-// What a Counter with 512 bytes needed before there were inputs.
-const smallest_budget = 1232
+const memory_size = 2 * page_size
+
+// The smallest budget that has no room for inputs.
+const base_budget = smallest_budget(Counter {}, memory_size)
 
 fn with_room_for(max_inputs: Size) -> Engine<Counter> {
-  budget = each(smallest_budget + 16 * max_inputs, 1 << 20)
-  Engine.new(Counter {}, zeros(2 * page_size), budget, each(1, 2, 3, 10_000), max_inputs)
+  budget = each(base_budget + input_cost * max_inputs, 1 << 20)
+  Engine.new(Counter {}, zeros(memory_size), budget, each(1, 2, 3, 10_000), max_inputs)
 }
 
 fn game() -> Engine<Counter> {
@@ -106,17 +108,17 @@ test "an input can halt the machine, and a refusal gives the first reason that a
 }
 
 test "there's no room for inputs unless it's asked for" {
-  expect Engine.new(Counter {}, zeros(2 * page_size), 0) fails refusal
-    and refusal.needed == smallest_budget
-  var engine = Engine.new(Counter {}, zeros(2 * page_size), each(smallest_budget, 1 << 20))
+  expect Engine.new(Counter {}, zeros(memory_size), 0) fails refusal
+    and refusal.needed == base_budget
+  var engine = Engine.new(Counter {}, zeros(memory_size), each(base_budget, 1 << 20))
   expect engine.send(5) == :full
 }
 
 test "the smallest budget holds all the inputs that were asked for" {
-  needed = smallest_budget + 16_000
-  expect Engine.new(Counter {}, zeros(2 * page_size), needed - 1, max_inputs: 1000) fails refusal
+  needed = base_budget + input_cost * 1000
+  expect Engine.new(Counter {}, zeros(memory_size), needed - 1, max_inputs: 1000) fails refusal
     and refusal == BudgetTooSmall { budget: needed - 1, needed }
-  var engine = Engine.new(Counter {}, zeros(2 * page_size), needed, max_inputs: 1000)
+  var engine = Engine.new(Counter {}, zeros(memory_size), needed, max_inputs: 1000)
   for _ in 0..1000 { expect engine.send(5) == :accepted }
   expect engine.send(5) == :full and engine.history_size() <= needed
 }

@@ -1,7 +1,8 @@
 // Compares the engine with a list of every state, through generated moves and inputs.
 import rewind { Engine, Input, SendResult, Stop }
+import ../fixtures/sizes { input_cost, smallest_budget }
 import ../memory { steps_run }
-import ./scrambler { Scrambler, State, every_state, first_state, quit, smallest_budget }
+import ./scrambler { Scrambler, State, every_state, first_state, quit }
 
 const steps = 200
 
@@ -52,7 +53,11 @@ fn moves_in(turn: Turn) -> List<Move> {
 type MemorySize = Int where 0 <= it <= 1500
 type Interval = Int where 1 <= it <= 20
 
-// How far the budget is above the smallest. Most of these make the engine thin its history.
+// It's more than two saved pages and less than a further checkpoint, so the room for each varies.
+const spare_unit = 700
+
+// How many of those the budget is above the smallest. Most of these make the engine thin its
+// history.
 type Spare = Int where 0 <= it <= 30
 type MaxInputs = Int where 0 <= it <= 30
 
@@ -124,7 +129,9 @@ fn gap_start(position: Int, checkpoints: [Size]) -> Int {
 fn check_moves(setup: Setup, moves: [Move]) {
   first = first_state(setup.seed, setup.memory_size, steps)
   var states = every_state(first), inputs = List<Input>(), present = 0
-  budget = smallest_budget(first) + setup.spare * 700 + setup.max_inputs * 16
+  budget = smallest_budget(first.machine, setup.memory_size)
+    + setup.spare * spare_unit
+    + setup.max_inputs * input_cost
   var engine = Engine.new(first.machine, first.bytes, budget, setup.interval, setup.max_inputs)
   for move in moves {
     before = engine.position

@@ -1,5 +1,5 @@
 // A machine for tests, and a plain version of the engine that keeps a whole copy of every state.
-import rewind { Engine, Input, Machine, Memory }
+import rewind { Input, Machine, Memory }
 import ../memory { count_step }
 
 // Each step mixes a byte of memory into its register, and writes where that says. So one byte
@@ -87,9 +87,4 @@ pub fn every_state(first: State, inputs: [Input] = []) -> List<State> {
   }
 
   states
-}
-
-pub fn smallest_budget(first: State) -> Int {
-  _ = Engine.new(first.machine, first.bytes, 0) catch refusal { return refusal.needed }
-  panic("a budget of 0 was accepted")
 }

@@ -1,23 +1,28 @@
 import rewind { BudgetTooSmall, Engine }
-import ../fixtures/sizes { page_size, zeros }
+import ../fixtures/sizes { extra_checkpoint_cost, input_cost, page_size, smallest_budget, zeros }
 import ../fixtures/sweeper { Sweeper }
-import ./scrambler { every_state, first_state, smallest_budget }
+import ./scrambler { every_state, first_state }
 
 test "a budget that couldn't keep the start and the newest checkpoint is refused" {
+  // That takes four stamps of 8 bytes, eight saved pages of 272 and two checkpoints of 48.
   expect Engine.new(Sweeper { pages: 4 }, zeros(4 * page_size), 2048) fails BudgetTooSmall {
     needed: 2304,
     ..,
   }
 }
 
+test "the tests' smallest budget is the engine's" (memory_size: u16, size: u32) {
+  machine = Sweeper { pages: 0, size }
+  expect Engine.new(machine, zeros(memory_size), 0) fails refusal
+    and refusal.needed == smallest_budget(machine, memory_size)
+}
+
 test "the room for inputs adds to the smallest budget, however much is asked for" {
+  (machine, image) = (Sweeper { pages: 4 }, zeros(4 * page_size))
+  smallest = smallest_budget(machine, image.size)
   max_inputs = each(0, 1, 1000, 1 << 56)
-  expect Engine.new(
-    Sweeper { pages: 4 },
-    zeros(4 * page_size),
-    2303,
-    max_inputs: max_inputs,
-  ) fails refusal and refusal.needed == 2304 + 16 * max_inputs
+  expect Engine.new(machine, image, smallest - 1, max_inputs: max_inputs) fails refusal
+    and refusal.needed == smallest + input_cost * max_inputs
 }
 
 test "each checkpoint is charged the machine's whole size" {
@@ -38,7 +43,8 @@ test "the history's size counts each stamp, checkpoint and saved page" {
 
 test "with the smallest budget, every state can still be reached" {
   first = first_state(3, 1300, 60)
-  var engine = Engine.new(first.machine, first.bytes, smallest_budget(first), 4)
+  budget = smallest_budget(first.machine, first.bytes.size)
+  var engine = Engine.new(first.machine, first.bytes, budget, 4)
   engine.run(60)
   expect engine.checkpoints() == [0, 60]
   for state in reverse every_state(first) {
@@ -48,8 +54,10 @@ test "with the smallest budget, every state can still be reached" {
 }
 
 test "a machine that rewrites all its memory in each step stays within every budget" {
-  for budget in 2304..10_000 by 97 {
-    var engine = Engine.new(Sweeper { pages: 4 }, zeros(4 * page_size), budget, 1)
+  // These go from room for 2 checkpoints to 8, in steps that leave all kinds of remainders.
+  machine = Sweeper { pages: 4 }
+  for budget in smallest_budget(machine, 4 * page_size)..10_000 by 97 {
+    var engine = Engine.new(machine, zeros(4 * page_size), budget, 1)
     for _ in 0..60 {
       engine.step()
       expect engine.history_size() <= budget
@@ -65,8 +73,11 @@ test "a machine that rewrites all its memory in each step stays within every bud
   }
 }
 
+// This is room for a little over 100 checkpoints, if each has four pages.
+const roomy = 120_000
+
 test "nothing is thinned while it all fits" {
-  var engine = Engine.new(Sweeper { pages: 4 }, zeros(4 * page_size), 120_000, 1)
+  var engine = Engine.new(Sweeper { pages: 4 }, zeros(4 * page_size), roomy, 1)
   engine.run(100)
   expect engine.checkpoints().size == 101
 }
@@ -74,7 +85,7 @@ test "nothing is thinned while it all fits" {
 // Checkpoints run out first if no page is written, and pages do if they all are. Either way there's
 // room for about 100, out of 20,000.
 test "recent checkpoints stay dense, and no gap is over half of its age" {
-  (pages, budget) = each((0, 120_000), (8, 240_000))
+  (pages, budget) = each((0, roomy), (8, 2 * roomy))
   var engine = Engine.new(Sweeper { pages }, zeros(8 * page_size), budget, 1)
   for _ in 0..200 {
     engine.run(101)
@@ -89,7 +100,7 @@ test "recent checkpoints stay dense, and no gap is over half of its age" {
 }
 
 test "going back to a thin part of history makes it dense again" {
-  var engine = Engine.new(Sweeper { pages: 1 }, zeros(page_size), 120_000, 1)
+  var engine = Engine.new(Sweeper { pages: 1 }, zeros(page_size), roomy, 1)
   engine.run(10_000)
   expect not engine.checkpoints().has(4998)
   engine.go_to(5000)
@@ -97,7 +108,10 @@ test "going back to a thin part of history makes it dense again" {
 }
 
 type Pages = Int where 1 <= it <= 40
+
+// How many checkpoints there's room for, beyond the smallest budget's two.
 type Spare = Int where 0 <= it <= 20
+
 type Span = Int where 1 <= it <= 40
 type Target = Int where 0 <= it <= 300
 type Bursts { pages: Pages, unwritten: Pages, spare: Spare, burst: Span, pause: Span }
@@ -108,8 +122,8 @@ test "moves are right at a tight budget, between bursts of writes" (
   targets: List<Target>,
 ) {
   size = setup.pages + setup.unwritten
-  budget = size * 552 + 96 + setup.spare * 1136
   machine = Sweeper { pages: setup.pages, habit: :bursts(setup.burst, setup.pause) }
+  budget = smallest_budget(machine, size * page_size) + setup.spare * extra_checkpoint_cost(machine)
   var engine = Engine.new(machine, zeros(size * page_size), budget, 1)
   for target in targets {
     engine.go_to(target)
