@@ -133,6 +133,16 @@ internal fn History.note_depth(edit self, depth: Int) {
     }
   }
 
+  claim every script: Script<M> {
+    every from: Int {
+      every end: Int {
+        if (old self).knows_depths(script, from) and stays_in(script, from, end, depth) {
+          @knows_depths(script, end)
+        }
+      }
+    }
+  }
+
   edit last = @checkpoints[@size - 1]
   last.lowest_depth = min(last.lowest_depth, depth)
 }
@@ -232,6 +242,9 @@ fn History.thin(edit self, now: Size, edit memory: Memory) {
       if @has_spare_pages(memory) { return }
     }
 
+    // By density 0, only the start is left, so this has already returned. But an importer's build
+    // can't use the claims that show that, and would warn that the loop may not end.
+    if spacing.density == 0 { return }
     spacing.widen()
     @drop_crowded(now, spacing)
   }
