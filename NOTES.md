@@ -32,7 +32,6 @@
 - `history_size()` counts each recorded input, and not the room that's left for more. It may count a
   dropped checkpoint's pages until their room is needed, or until enough new ones are saved to make
   freeing them worth the time.
-- An input counts as one toward a run's count and a breakpoint's limit.
 - Changing an input that's behind you replays it, even if its value is the same. That can alter
   `checkpoints()` and `history_size()`, as going there and back would.
 - At a function's entry, `run_back_to_entry` stays put. A tail call that leaves the call depth alone

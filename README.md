@@ -1,7 +1,19 @@
 # rewind
-A back button for your emulator. It wraps a deterministic machine, saves the memory pages that change between checkpoints, and reaches any earlier instruction by restoring a checkpoint and running forward. Recent checkpoints stay dense, and old ones are merged to fit a memory budget. Keys and other inputs are recorded, and replayed at the same positions.
+This Stet package gives an emulator a back button for debugging. You can step back, run backward to a breakpoint, or return to the current function's entry, and going forward again gives exactly the same registers and memory.
 
-Add it to a Stet program with `stet add PATH/TO/THIS/FOLDER you/rewind`. Then tell it how your machine steps:
+It wraps a deterministic machine, saves the memory pages that change between checkpoints, and reaches any earlier instruction by restoring a checkpoint and running forward. Recent checkpoints stay dense, and old ones are merged to fit a memory budget. Keys and other inputs are recorded, and replayed at the same positions.
+
+It's proved that after any move, the registers and memory are those that a plain run from the start has at that position. That a move never panics, how quick it is, and how much memory history really takes are only tested. The [section on proofs](#whats-proved-and-whats-tested) has the details.
+
+## Getting started
+In an empty folder, make a program and add this package to it. Put the path of the folder that has this README in place of `PATH/TO/REWIND`.
+
+```sh
+stet new . tool empty
+stet add PATH/TO/REWIND you/rewind
+```
+
+Then replace src/main.stet with this program. It tells the engine how a machine steps, runs it for a million instructions, and goes back.
 
 ```stet
 import bytes
@@ -34,10 +46,23 @@ fn main() {
 }
 ```
 
-demo/ has a processor with calls and a stack, and a session that tracks down a buffer overrun in it. Build that with `stet build demo/main.stet -o tmp/demo`.
+Run it with this command:
+
+```sh
+stet run
+```
+
+It prints these two lines:
+
+```text
+999999
+972006
+```
+
+For a larger example, demo/ has a processor with calls and a stack, and a session that tracks down a buffer overrun in it. To see that, run `stet build demo/main.stet -o tmp/demo && tmp/demo` in this package's folder.
 
 ## Calls
-A *position* is a number of instructions and inputs since the start. Read the state from `engine.position`, `engine.machine` and `engine.memory.bytes`. `engine.present` is the furthest position that you've reached, and a move forward may run on past it.
+A *position* is a number of instructions and inputs since the start. Read the state from `engine.position`, `engine.machine` and `engine.memory.bytes`. `engine.present` is the furthest position that you've reached, and a move forward may run on past it. A count, a limit and the interval between checkpoints are all numbers of positions.
 
 | Call | What it does |
 |-|-|
@@ -58,6 +83,8 @@ A count or a limit has to be from 0 to 2^56, and `go_to`'s position can be any I
 A breakpoint is any test of the registers and memory, such as `(cpu, _) => addresses.has(cpu.pc)`. The position that you're at doesn't count as a hit.
 
 Your machine reads `memory.bytes`, and stores with `memory.write(address, byte)` or `memory.write_bytes(address, word.le_bytes())`. An address outside memory panics, so test it first if your machine should fault. The machine's own type is copied into each checkpoint, so it can't hold a List. Keep large state, such as video RAM, in the memory.
+
+**An Engine can't be copied,** so pass it to your functions with `edit`. That also means that it can't be the state of a web page or of `term_ui.run`, which copy their state for each event. A full-screen program keeps the engine in a variable, and calls `term_ui.run_without_undo` with a view that edits it. A panic in that view ends the program.
 
 ## Input
 Make room for inputs, and say how your machine takes one. This sends keys between frames, goes back, tries a different key, and changes an earlier one:
@@ -125,12 +152,16 @@ To find out which keys matter, turn one into a harmless key with `change_input`,
 **A new value may halt the machine sooner.** The change is still made. If the halt is before your position, you're left at the halt, and get `:changed(:halted)`. Otherwise a later move returns `:halted` there. Either way, the present and the inputs beyond the halt stay, though no move reaches them, and `send` is refused. Change the input back to have the whole run again, or call `forget_future` to drop them.
 
 ## Budget and speed
-The budget is reserved at once, and covers everything but the live machine and its memory. **A budget that the system can't reserve ends the program when the engine is made,** so don't pass a huge one to mean "no limit". The allocator may round it up by some 13 KB, which history never uses. It relies on your `size_in_bytes`.
+### Choosing a budget
+**Start with 16 times the memory's size, and add 16 bytes for each input that you make room for.** That keeps moves back quick, and 32 or 64 times makes them quicker still. For 64 KiB of memory and 10,000 inputs, it comes to 16 × 65,536 + 160,000 = 1,208,576 bytes.
 
-The room for inputs comes out of the budget first, at 16 bytes each. In the rest of this section, "the budget" is what's left. That has to be about 2.2 times the memory's size, and **it takes 16 times or more to keep moves back quick.**
+To work that out, round the memory's size up to whole pages of 256 bytes, and count one under 2 KiB as 2 KiB. If your machine's `size_in_bytes` is over 64, add it to the memory's size, as at least 1 KiB, and double the budget.
 
-At any budget, running forward takes time for the instructions, the pages that they write and the new checkpoints, and not for the history that's kept. Thinning comes in batches, so that's true of a run and not of each call. **Each checkpoint costs about one copy of your machine,** and so does a move back. For a machine of 1 MiB in a built program, that was measured at about 0.1 ms, which is 10 ns an instruction at the default interval. To pay less, lengthen the interval, or keep the large state in the memory, where only the pages that are written get copied.
+The room for inputs comes out of the budget first, so in the rest of this section, "the budget" is what's left. The smallest that's accepted is about 2.2 times the memory's size. A budget under 16 times still gives the right answers, but slowly. At 8 times the memory's size, a move can replay hundreds of times its distance. At 4 times or less, there may be room for little more than the start and the newest checkpoint, and then **each move past that checkpoint can replay the whole run.**
 
+The budget is reserved at once, and covers everything but the live machine and its memory. **A budget that the system can't reserve ends the program when the engine is made,** so don't pass a huge one to mean "no limit". The allocator may round it up by some 13 KB, which history never uses. Staying within the budget relies on your `size_in_bytes`.
+
+### Limits on going back
 A move back replays from the last checkpoint that isn't after its target. At any budget, that's less than one interval if it doesn't go past the newest checkpoint. Beyond that, it depends on the budget, and grows slowly with the length of the run. Here is the most that is replayed, as a multiple of the distance, whatever your machine writes. The distance is counted from the furthest position that you've reached, even if you've since forgotten it, plus one interval.
 
 | Budget, in memory sizes | One move, in a run of up to 20,000 intervals | Up to a million | A walk, in a run of up to 20,000 intervals | Up to a million |
@@ -145,26 +176,26 @@ A move back replays from the last checkpoint that isn't after its target. At any
 
 **The limits for a walk are only measured,** and then raised by a margin. That was on 500 runs for each limit, of random lengths, with a machine of 64 bytes and 2 KiB of memory, which leaves about the least room. It rewrote all its memory in every interval, or did so in bursts, or wrote random pages. The worst walks replayed 11 and 22 times their distance at a budget of 16, 4.8 and 7.2 times at 32, and 3 and 3.9 times at 64. To repeat that, run `stet build test/replay.stet -o tmp/replay && tmp/replay 500`.
 
-For these budgets, round the memory's size up to whole pages of 256 bytes, and count one under 2 KiB as 2 KiB. If your machine's `size_in_bytes` is over 64, add it to the memory's size, as at least 1 KiB, and double the budget.
-
-A smaller budget still gives the right answers, but slowly. At 8 times the memory's size, a move can replay hundreds of times its distance. At 4 times or less, there may be room for little more than the start and the newest checkpoint, and then **each move past that checkpoint can replay the whole run.**
-
 Going back drops the later checkpoints, so going forward again runs every instruction. A move back or a change finds its place among the inputs by a binary search, so that stays quick with a million of them.
 
-These are from bench/, with 1 MiB of memory, a 64 MiB budget and 200 million instructions, of which one in eight is a store. With no engine, an instruction takes 1.4 ns.
+### The cost of running forward
+At any budget, running forward takes time for the instructions, the pages that they write and the new checkpoints, and not for the history that's kept. Thinning comes in batches, so that's true of a run and not of each call. **Each checkpoint costs about one copy of your machine,** and so does a move back. For a machine of 1 MiB in a built program, that was measured at about 0.1 ms, which is 10 ns an instruction at the default interval. To pay less, lengthen the interval, or keep the large state in the memory, where only the pages that are written get copied.
+
+### Measured times
+These times are from bench/, with 1 MiB of memory, a 64 MiB budget and 200 million instructions, of which one in eight is a store. **They vary from one computer to another, and from run to run,** so each is the median of ten runs, followed by the least and the most. With no engine, an instruction took 1.8 ns (1.7 to 2.2).
 
 | Stores go | Recording an instruction | A step back | Jumping halfway back |
 |-|-|-|-|
-| to one page | 1.4 ns | 7 µs | 0.2 ms |
-| through memory in order | 1.4 ns | 8 µs | 1.4 ms |
-| to random pages | 7.5 ns | 16 µs | 140 ms |
+| to one page | 1.8 ns (1.7 to 3.3) | 9 µs (9 to 16) | 0.3 ms (0.2 to 0.5) |
+| through memory in order | 2.0 ns (1.8 to 3.3) | 10 µs (9 to 17) | 2.0 ms (1.8 to 4.1) |
+| to random pages | 15 ns (13 to 23) | 23 µs (20 to 28) | 200 ms (190 to 460) |
 
 To repeat that, run `stet build bench/main.stet -o tmp/bench && tmp/bench 1024 65536 200000000`.
 
 ## What's proved, and what's tested
 The proofs compare the engine with a *plain run*: your machine stepping forward from the start, with the inputs that `inputs()` lists and no checkpoints. plain.stet defines it, and proved.stet states the main rules.
 
-**Proved,** for any budget and interval, and after any moves, sending, changing and forgetting:
+**These rules are proved** for any budget and interval, and after any moves, sending, changing and forgetting:
 - The registers and memory are the plain run's at that position. So going back and then forward again gives exactly the same ones.
 - `go_to` and `step_back` end where you asked. `go_to` only falls short if the plain run halts first, or if you asked for a position before the start. Just then it returns `:start`, and it's at the start, with the same inputs and present.
 - `go_to(0)` gives the registers and memory that the engine was made with, however much has been thinned.
@@ -182,16 +213,26 @@ The proofs compare the engine with a *plain run*: your machine stepping forward 
 - Every move, `send` and `change_input` ends, if your machine's methods and your breakpoints do.
 - A write inside memory changes just the bytes that it names, and never panics.
 
-**Where the proofs stop**
+**The proofs stop short in three places:**
 - They cover calls that return, and say nothing of how long one takes. That the engine never panics in a move, `send`, `change_input` or `forget_future` is only tested. If your machine panics, as it might on a changed input, so does the call.
 - They assume that your machine changes memory only by `write` and `write_bytes`, and that it and your breakpoints depend only on the registers, `memory.bytes` and the input that's being taken. The compiler holds you to that: it hides the rest of a Memory, and lets neither of them use the clock, files or anything else outside. That it does so is only tested, by test/misuse.sh.
 - `Engine.new` is proved only for the sample machines in this folder, though yours runs the same code. That limits the two rules about the budget, and the rule that the start is the registers and memory that you gave. The other calls are proved for any machine.
 
-**Only tested**
+**These are only tested:**
 - The engine's count of what each page, checkpoint and input takes is right, and `history_size()` adds those up. test/heap.stet measures the heap of a built program, and checks that it's within 16 KiB of the budget or under it, and never grows. Nothing checks your `size_in_bytes`.
 - A move replays only from the checkpoint before its target, and `run_back_to_entry` only the gap that has the call. A change replays only from the checkpoint before its input, and only if that was already taken. The tests count the instructions that really run.
 - Running forward doesn't pay for old pages, down to the smallest budget, and a checkpoint costs about one copy of the machine. test/forward.stet times them, with memories up to 256 MiB and machines up to 1 MiB.
 - A short move is quick with a million inputs, and so is finding one to change. test/million.stet times them.
-- The table of how much is replayed. One move is tested at every position of straight runs and zigzags, with and without bursts. The columns for a million intervals are tested with one size of machine, and no zigzags, and so are walks after bursts.
+- A move or a walk back replays no more than the table of limits says. One move is tested at every position of straight runs and zigzags, with and without bursts. The columns for a million intervals are tested with one size of machine, and no zigzags, and so are walks after bursts.
 
 The tests also compare generated moves, inputs and changes with a whole copy of every state, down to the smallest budget.
+
+## Working on the package
+To check a change, run `stet prove --thorough` and then `stet test --thorough --scripts`. NOTES.md has the rules that must always hold.
+
+- rewind.stet has the public calls, and running.stet and searching.stet have the loops behind them.
+- history.stet keeps the checkpoints and thins them by the rule in spacing.stet. memory.stet keeps their pages, recording.stet keeps the inputs, and budget.stet shares the budget among them.
+- plain.stet, proved.stet and proofs/ are only for proofs.
+- tests/ has the tests of the public calls, which `stet test` runs. A private module's tests are beside it, as in memory.tests.
+- test/ has scripts for what only a built program or a separate project can show, such as time, the real heap and what a user's program may do. Stet looks for scripts in a folder of that name, and only runs them with `--scripts`.
+- fixtures/ has the machines, sizes and limits that tests and scripts share, since a script can't import a .tests file.

@@ -1,5 +1,5 @@
 #!/bin/sh
-# Does what a new user does: adds the package to a program, and releases README.md's examples.
+# Does what a new user does: follows README.md from an empty folder, and releases its examples.
 set -eu
 package=$PWD
 work=$(mktemp -d)
@@ -13,14 +13,22 @@ quietly() {
   fi
 }
 
-quietly stet new "$work/app" tool empty
+# Prints README.md's block number $2 of those in the language $1.
+block() {
+  awk -v fence="\`\`\`$1" -v wanted="$2" \
+    '/^```/ { inside = $0 == fence && ++seen == wanted; next } inside' "$package/README.md"
+}
+
+mkdir "$work/app"
 cd "$work/app"
-quietly stet add "$package" you/rewind
+quietly env package="$package" sh -ec "$(block sh 1 | sed 's|PATH/TO/REWIND|"$package"|')"
+block stet 1 >src/main.stet
+sh -ec "$(block sh 2)" >"$work/printed"
+block text 1 | diff - "$work/printed"
 
 # Releases example number $1, which has to print the other arguments, each on a line.
 example() {
-  awk -v wanted="$1" '/^```/ { inside = /stet/ && ++seen == wanted; next } inside' \
-    "$package/README.md" >src/main.stet
+  block stet "$1" >src/main.stet
   shift
   quietly stet release
   out/main >"$work/printed"
