@@ -231,7 +231,6 @@ fn History.thin(edit self, now: Size, edit memory: Memory) {
   loop {
     decreases spacing.density
     invariant spacing.density > 0 or @size == 1
-    invariant frees_pages or memory.log_size <= page_limit(memory)
     invariant @size > 1 or @has_dropped or memory.log_size <= page_limit(memory)
     invariant @is_thinned_from(old self, memory, old memory, now)
 

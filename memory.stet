@@ -205,7 +205,6 @@ fn Memory.clear_flags(edit self) {
   claim @flagged_size == 0
 
   for index in 0..@flagged_size {
-    invariant @stamps.size == old @stamps.size
     invariant every page in 0..@stamps.size {
       unflagged(@stamps[page]) == unflagged((old @stamps)[page])
         and if is_flagged(@stamps[page]) {
