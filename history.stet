@@ -184,7 +184,7 @@ fn History.has_room(self, memory: Memory) -> Bool {
 // A budget is tight if it may have room for fewer checkpoints than this. Below about 7, Spacing's
 // usual rule made a walk back up to 10 times as slow as its rule for a tight budget, and above that
 // they measured about the same. README.md's limits need the usual rule, and its smallest budget has
-// room for 12 or more. So any number between those would do.
+// room for 12 or more. This is a round number between the two.
 const few_checkpoints = 10
 
 // Either the checkpoints themselves may run out, or the pages, if each checkpoint has them all.
@@ -206,10 +206,10 @@ fn History.has_spare_pages(self, memory: Memory) -> Bool {
   4 * (memory.log_size - start_pages) <= 3 * (page_limit(memory) - start_pages)
 }
 
-// Whether thinning should free pages, and not only checkpoints. A tight budget runs out of those in
-// every few intervals, however little is written, and a dropped one's pages do no harm in the log.
-// So they stay until their room is needed, or until an eighth of the entries that a merge would
-// walk are new, so that their writes pay for it.
+// Whether thinning should free pages, and not only checkpoints. A tight budget runs out of
+// checkpoints in every few intervals, however little is written, and a dropped one's pages do no
+// harm in the log. So they stay until their room is needed, or until an eighth of the entries that
+// a merge would walk are new, so that their writes pay for it.
 fn should_free_pages(memory: Memory) -> Bool {
   new_entries = memory.log_size - memory.merged_size
   entries_to_walk = memory.log_size - memory.flagged_size

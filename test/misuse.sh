@@ -59,6 +59,8 @@ expect 'seen: 1' '@seen = memory.bytes[0]'
 # Seeing the log, or the world.
 expect 'error: private-field' '@seen = memory.log_size'
 expect 'error: private-field' '@seen = memory.capacity'
+expect 'error: private-field' '@seen = memory.flagged_size'
+expect 'error: private-field' '@seen = memory.merged_size'
 expect 'error: not-printable' '@seen = "{memory}".size'
 expect 'error: effect-not-allowed' '@seen = Clock.now().ms()'
 expect 'error: effect-not-allowed' '' '' '@seen = Clock.now().ms()'
