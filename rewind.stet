@@ -17,7 +17,7 @@ import ./plain {
   is_deterministic, is_on_run, is_running, reaches, reaches_earlier, replay_never_halts, state_at,
   only_writes, step_only_writes, stays_in, step_stays_on_run,
 }
-import ./recording as recordings { Recording, none_is_due }
+import ./recording as recordings { Recording, input_at, none_is_due }
 
 pub trait Machine = machines.Machine
 pub type Memory = memories.Memory

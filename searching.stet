@@ -68,8 +68,20 @@ fn Engine.find_last_in_gap(
 
     count = @recording.steps_until_next(@position, end - 1 - @position)
     if count > 0 {
+      prove every at in @position..@position + count {
+        input_at(@recording.inputs, at) is none
+      } by {
+        none_is_due(@recording, at)
+      }
+
       proof reaches_earlier(@script(), @position + count + 1, end)
-      hit = @search_stretch(count, is_hit) else hit
+      script: ProofOnly<Script<M>> = proof_only(@script())
+      hit = search_stretch(edit @machine, edit @memory, @position, count, is_hit, script) else hit
+      @position += count
+
+      // Watching the call depth would slow that loop, so note that it may have been anything. The
+      // restore below starts the gap's lowest depth again.
+      @history.note_depth(Int.min_value())
     } else {
       proof replay_never_halts(@script(), @position, @machine, @memory, end)
       if @take_input(is_hit) { hit = @position }
@@ -80,39 +92,37 @@ fn Engine.find_last_in_gap(
   hit
 }
 
-// The search's hot loop. It replays `count` instructions, and returns the last position that they
-// reach where `is_hit` is true.
-fn Engine.search_stretch(
-  edit self,
+// The search's hot loop. It runs `count` instructions from the position `from`, and returns the
+// last position that they reach where `is_hit` is true. As a method of Engine, it would store the
+// registers after each instruction, which measured up to 30% slower.
+fn search_stretch<M: Machine>(
+  edit machine: M,
+  edit memory: Memory,
+  from: Size,
   count: Size,
   is_hit: pure fn(M, Memory) -> Bool uses nothing,
+  script: ProofOnly<Script<M>>,
 ) -> Size? {
-  proved require @recording.is_at(@position + count)
-  proved require reaches(@script(), @position + count + 1) and @position + count <= @present
-  claim @position == old @position + count
-  claim @history.newest() == (old @history).newest() and @present == old @present
-  claim is_last_hit(@script(), result, old @position + 1, @position + 1, is_hit)
+  proved require only_writes<M>() and reaches(script, from + count + 1)
+  proved require is_on_run(script, from, State { machine, bytes: memory.bytes })
+  proved require every at in from..from + count { input_at(script.inputs, at) is none }
+  claim memory.past == old memory.past and memory.capacity == old memory.capacity
+  claim is_on_run(script, from + count, State { machine, bytes: memory.bytes })
+  claim is_last_hit(script, result, from + 1, from + count + 1, is_hit)
 
-  end = @position + count + 1
   var hit: Size? = none
-  for position in @position + 1..end {
-    invariant @memory.past == old @memory.past and @memory.capacity == old @memory.capacity
-    invariant is_on_run(@script(), position - 1, State { machine: @machine, bytes: @memory.bytes })
-    invariant is_last_hit(@script(), hit, @position + 1, position, is_hit)
+  for position in from + 1..from + count + 1 {
+    invariant memory.past == old memory.past and memory.capacity == old memory.capacity
+    invariant is_on_run(script, position - 1, State { machine, bytes: memory.bytes })
+    invariant is_last_hit(script, hit, from + 1, position, is_hit)
 
-    proof none_is_due(@recording, position - 1)
-    proof replay_never_halts(@script(), position - 1, @machine, @memory, end)
-    proof step_stays_on_run(@script(), position - 1, @machine, @memory, none)
-    proof step_only_writes(@machine, @memory, none)
-    @machine.step(edit @memory)
-    proof answer_counts(@script(), position, is_hit, @machine, @memory)
-    if is_hit(@machine, @memory) { hit = position }
+    proof replay_never_halts(script, position - 1, machine, memory, from + count + 1)
+    proof step_stays_on_run(script, position - 1, machine, memory, none)
+    proof step_only_writes(machine, memory, none)
+    machine.step(edit memory)
+    proof answer_counts(script, position, is_hit, machine, memory)
+    if is_hit(machine, memory) { hit = position }
   }
 
-  @position += count
-
-  // Watching the call depth would slow this loop, so it notes that the depth may have been
-  // anything. The search ends with a restore, which starts the gap's lowest depth again.
-  @history.note_depth(Int.min_value())
   hit
 }
